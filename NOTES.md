@@ -1,0 +1,15 @@
+# Notes
+
+## Open questions about the spec
+- **What is a break's gain measured against?** Taken as the same axis with only that break left out. So ten idle nights that each gain enough once the other nine are cut are all cut, even if none would gain enough as the only break.
+- **What if cutting every gap would leave only single points?** They'd have no scale to share, so the narrowest gap is kept. An axis with just two values is never broken.
+- **Does a bar occupy all of its length?** No, or it could never cross a break. Give its end as a value and protect its baseline. A range is for what must stay in one piece.
+
+## Rules that must always hold
+1. A break never hides one of my values, any part of one of my ranges, or a value that I protected.
+2. I never get more breaks than I allowed, and each one gains at least the room that I asked for.
+3. No other choice of breaks within those limits would draw my data larger.
+4. All the kept stretches are drawn at one scale, and a larger value is never drawn before a smaller one.
+5. The stretches and the markers add up exactly to the length of my axis.
+6. A position leads back to the value that's drawn there.
+7. No bar or line is drawn through a marker, and none loses a part that the axis shows.
