@@ -1,4 +1,162 @@
 // Decides which empty stretches of a chart's axis to cut out, and maps values, bars and lines
 // across the cuts.
+//
+// A value is a number in the user's data. A position is a distance from the low end of the axis, in
+// pixels or whichever unit the axis's length is in.
 
 pub module
+
+import ./planning/choice { Budget }
+import ./planning/gaps { Interval }
+import ./planning/layout { Spacing }
+import ./planning/scale { Scale }
+
+// All of these but max_breaks are distances along the axis.
+pub data Options {
+  length: F64,
+  max_breaks: Size,
+  // The room that a break has to free for the rest of the axis, after its marker and margins.
+  min_gain: F64,
+  // The space for drawing a break's marker in.
+  marker: F64 = 8.0,
+  // How much of a gap is kept on each side of its marker, so that no data touches the marker.
+  margin: F64 = 8.0,
+}
+
+// Values that are all occupied, such as a working day or an error bar. Either end may be the lower.
+pub data Range { from: F64, to: F64 }
+
+// A part of the axis that's kept. The values from low to high are drawn from start to end.
+pub type Stretch = layout.Stretch
+
+// The values strictly between low and high are hidden, and their marker goes from start to end.
+pub data Break { low: F64, high: F64, start: F64, end: F64 }
+
+// A case that holds a number gives the index of the item that isn't finite.
+pub type Problem =
+  | no_values
+  | bad_value(Int)
+  | bad_range(Int)
+  | bad_protected(Int)
+  | too_far_apart
+  | bad_length
+  | bad_min_gain
+  | bad_marker
+  | bad_margin
+
+Problem is Shown {
+  fn text(self) -> Text {
+    match self {
+      :no_values => "an axis needs at least one value, range or protected value"
+      :bad_value(at) => "the value at index {at} isn't finite"
+      :bad_range(at) => "the range at index {at} has an end that isn't finite"
+      :bad_protected(at) => "the protected value at index {at} isn't finite"
+      :too_far_apart => "two values are too far apart for an F64 to hold their difference"
+      :bad_length => "length has to be finite and more than 0"
+      :bad_min_gain => "min_gain has to be 0 or more"
+      :bad_marker => "marker has to be finite and more than 0"
+      :bad_margin => "margin has to be finite and 0 or more"
+    }
+  }
+}
+
+pub type Axis { pub readonly length: F64, pub readonly stretches: List<Stretch>, shared: Scale }
+  claim layout.fill_axis(@stretches, @length)
+
+// Plans an axis that reaches from the lowest to the highest of all that it's given. To keep a
+// baseline or a threshold in view, or to extend the axis, protect that value.
+pub fn Axis.new(
+  values: [F64],
+  options: Options,
+  ranges: [Range] = [],
+  protected: [F64] = [],
+) -> Axis fails Problem {
+  claim if succeeds { result.length == options.length }
+  claim if succeeds { result.stretches.size - 1 <= options.max_breaks }
+  claim if succeeds {
+    every value in values { result.shows_all(value, value) }
+  }
+
+  claim if succeeds {
+    every value in protected { result.shows_all(value, value) }
+  }
+
+  claim if succeeds {
+    every range in ranges {
+      result.shows_all(min(range.from, range.to), max(range.from, range.to))
+    }
+  }
+
+  options.check()
+  survey = gaps.survey(intervals_of(values, ranges, protected)) else fail :no_values
+  if not survey.extent.width().is_finite() { fail :too_far_apart }
+
+  Options { length, max_breaks, min_gain, marker, margin } = options
+  spacing = Spacing.new(length, marker, margin)
+  budget = Budget { length, cost: spacing.break_cost(), max_breaks, min_gain }
+  cuts = choice.choose(survey, budget)
+  shared = Scale {
+    width: choice.kept_width(survey.extent, cuts),
+    room: budget.room_after(cuts.size),
+  }
+
+  Axis { length, stretches: layout.lay_out(survey.extent, cuts, shared, spacing), shared }
+}
+
+fn Options.check(self) fails Problem {
+  if not (@length.is_finite() and @length > 0.0) { fail :bad_length }
+  if not (@min_gain >= 0.0) { fail :bad_min_gain }
+
+  // A break with no room for a marker would mislead whoever reads the chart.
+  if not (@marker.is_finite() and @marker > 0.0) { fail :bad_marker }
+  if not (@margin.is_finite() and @margin >= 0.0) { fail :bad_margin }
+}
+
+fn intervals_of(values: [F64], ranges: [Range], protected: [F64]) -> List<Interval> fails Problem {
+  if values.find_where(value => not value.is_finite()) is some(at) { fail :bad_value(at) }
+  if ranges.find_where(range => not range.is_finite()) is some(at) { fail :bad_range(at) }
+  if protected.find_where(value => not value.is_finite()) is some(at) { fail :bad_protected(at) }
+
+  values.map(value => Interval { low: value, high: value })
+    + ranges.map(range => Interval {
+      low: min(range.from, range.to),
+      high: max(range.from, range.to),
+    })
+    + protected.map(value => Interval { low: value, high: value })
+}
+
+fn Range.is_finite(self) -> Bool { @from.is_finite() and @to.is_finite() }
+
+// The lowest value on the axis.
+pub fn Axis.low(self) -> F64 { @stretches[0].low }
+
+// The highest value on the axis.
+pub fn Axis.high(self) -> F64 { @stretches[@stretches.size - 1].high }
+
+// The length that a difference of 1 has in every stretch. It's infinite if the axis has only one
+// value.
+pub fn Axis.scale(self) -> F64 { @shared.room / @shared.width }
+
+// Returns the breaks from lowest to highest. Each fills the space between two stretches.
+pub fn Axis.breaks(self) -> List<Break> {
+  claim result.size == @stretches.size - 1
+  claim every at, cut in result {
+    cut.low == @stretches[at].high
+      and cut.high == @stretches[at + 1].low
+      and cut.start == @stretches[at].end
+      and cut.end == @stretches[at + 1].start
+  }
+
+  List.filled_by(@stretches.size - 1, at => {
+    below = @stretches[at]
+    above = @stretches[at + 1]
+    Break { low: below.high, high: above.low, start: below.end, end: above.start }
+  })
+}
+
+// Whether the values from low to high are all on the axis, with no break among them.
+pub spec fn Axis.shows_all(self, low: F64, high: F64) -> Bool {
+  @low() <= low and high <= @high() and every at in 1..@stretches.size {
+    high <= @stretches[at - 1].high or @stretches[at].low <= low
+  }
+}

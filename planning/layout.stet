@@ -1,0 +1,109 @@
+// Lays the kept stretches and the markers end to end along the axis.
+import ./gaps { Interval, are_in_order }
+import ./scale { Scale }
+
+// A part of the axis that's kept. The values from low to high are drawn from start to end.
+pub type Stretch {
+  pub readonly low: F64,
+  pub readonly high: F64,
+  pub readonly start: F64,
+  pub readonly end: F64,
+  // The outermost data and where it's drawn. The scale is measured from here and not from low and
+  // high, since a margin can be lost in rounding when it's added to a huge outlier.
+  occupied: Interval,
+  drawn: Interval,
+} where low <= occupied.low, occupied.high <= high, start <= drawn.low, drawn.high <= end
+
+// Every position in a layout is a multiple of the grain, which is the step between floats at the
+// far end of the axis. That makes each sum and difference of lengths along the axis exact.
+pub type Spacing { length: F64, marker: F64, margin: F64, grain: F64 }
+
+pub fn Spacing.new(length: F64, marker: F64, margin: F64) -> Spacing {
+  grain = length - length.nextafter(0.0)
+  Spacing { length, marker: round_up(marker, grain), margin: round_up(margin, grain), grain }
+}
+
+fn round_up(size: F64, grain: F64) -> F64 {
+  if 0.0 < size < grain { grain } else { (size / grain).ceil() * grain }
+}
+
+pub fn Spacing.break_cost(self) -> F64 { @marker + 2.0 * @margin }
+
+// Returns how much of the room is used by the first so much of the kept width. Rounding these
+// totals, and not each stretch's length, keeps errors from adding up.
+fn Spacing.room_used(self, scale: Scale, width: F64) -> F64 {
+  min((scale.distance_of(width) / @grain).round() * @grain, scale.room)
+}
+
+// Whether the stretches go from lowest to highest without overlapping, and reach from one end of
+// the axis to the other.
+pub spec fn fill_axis(stretches: [Stretch], length: F64) -> Bool {
+  stretches.size > 0
+    and stretches[0].start == 0.0
+    and stretches[stretches.size - 1].end == length
+    and every j in 0..stretches.size {
+      every i in 0..j {
+        stretches[i].high < stretches[j].low and stretches[i].end <= stretches[j].start
+      }
+    }
+}
+
+// Returns one stretch more than there are cuts.
+pub fn lay_out(
+  extent: Interval,
+  cuts: [Interval],
+  scale: Scale,
+  spacing: Spacing,
+) -> List<Stretch> {
+  proved require are_in_order(cuts, extent)
+  require spacing.marker >= 0.0
+
+  claim result.size == cuts.size + 1 and fill_axis(result, spacing.length)
+  claim result[0].low == extent.low and result[cuts.size].high == extent.high
+  claim every at, cut in cuts {
+    cut.low <= result[at].high and result[at + 1].low <= cut.high
+  }
+
+  // A single value has no scale to fill the axis with, so it goes in the middle.
+  if extent.low == extent.high {
+    middle = Interval { low: spacing.length / 2.0, high: spacing.length / 2.0 }
+    Interval { low, high } = extent
+    return [Stretch { low, high, start: 0.0, end: spacing.length, occupied: extent, drawn: middle }]
+  }
+
+  var stretches = List<Stretch>()
+  var low = extent.low, occupied_low = extent.low, start = 0.0, drawn_low = 0.0, width = 0.0
+  for cut in cuts {
+    hidden = without_margins(cut, scale.difference_of(spacing.margin))
+    occupied = Interval { low: occupied_low, high: cut.low }
+    room_before = spacing.room_used(scale, width)
+    width += occupied.width()
+    drawn_high = drawn_low + (spacing.room_used(scale, width) - room_before)
+    drawn = Interval { low: drawn_low, high: drawn_high }
+    end = drawn_high + spacing.margin
+    stretches.push(Stretch { low, high: hidden.low, start, end, occupied, drawn })
+
+    low = hidden.high
+    occupied_low = cut.high
+    start = end + spacing.marker
+    drawn_low = start + spacing.margin
+  }
+
+  occupied = Interval { low: occupied_low, high: extent.high }
+  drawn = Interval { low: drawn_low, high: spacing.length }
+  stretches.push(Stretch { low, high: extent.high, start, end: spacing.length, occupied, drawn })
+  stretches
+}
+
+// Returns the part of a gap that its break hides.
+fn without_margins(gap: Interval, margin: F64) -> Interval {
+  require gap.low < gap.high
+
+  claim gap.low <= result.low < result.high <= gap.high
+
+  // A gap that's worth cutting is wider than its margins, but if it's only a few floats wide,
+  // rounding can make them meet.
+  low = gap.low + margin
+  high = gap.high - margin
+  if gap.low <= low < high <= gap.high { Interval { low, high } } else { gap }
+}
