@@ -32,10 +32,11 @@ pub fn choose(survey: Survey, budget: Budget) -> List<Interval> {
     decreases cuts.size
 
     with_gap = add_within(survey.extent, kept, narrowest.width())
-    without_break = Scale { width: with_gap, room: budget.room_after(cuts.size - 1) }
-    gain = without_break.distance_of(narrowest.width()) - budget.cost
-    has_scale = kept > 0.0 and budget.room_after(cuts.size) > 0.0
-    if has_scale and gain > 0.0 and gain >= budget.min_gain { break }
+    if kept > 0.0 and budget.room_after(cuts.size) > 0.0 {
+      without_break = Scale { width: with_gap, room: budget.room_after(cuts.size - 1) }
+      gain = without_break.distance_of(narrowest.width()) - budget.cost
+      if gain > 0.0 and gain >= budget.min_gain { break }
+    }
 
     kept = with_gap
     _ = cuts.pop()

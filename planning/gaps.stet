@@ -1,7 +1,7 @@
 // Finds the empty stretches between the values that an axis has to show.
 
 // The values from low to high. A single value is an Interval whose ends are equal.
-pub data Interval { low: F64, high: F64 } where low <= high
+pub data Interval { low: F64, high: F64 } where low.is_finite(), high.is_finite(), low <= high
 
 pub fn Interval.width(self) -> F64 { @high - @low }
 
