@@ -6,7 +6,7 @@
 
 pub module
 
-part laws
+part bars, laws
 
 import ./planning/choice { Budget }
 import ./planning/gaps { Interval }
@@ -40,6 +40,7 @@ pub type Problem =
   | bad_value(Int)
   | bad_range(Int)
   | bad_protected(Int)
+  | bad_end
   | too_far_apart
   | bad_length
   | bad_min_gain
@@ -53,6 +54,7 @@ Problem is Shown {
       :bad_value(at) => "the value at index {at} isn't finite"
       :bad_range(at) => "the range at index {at} has an end that isn't finite"
       :bad_protected(at) => "the protected value at index {at} isn't finite"
+      :bad_end => "an end of a bar or line isn't finite"
       :too_far_apart => "two values are too far apart for an F64 to hold their difference"
       :bad_length => "length has to be finite and more than 0"
       :bad_min_gain => "min_gain has to be 0 or more"
