@@ -6,7 +6,7 @@
 
 pub module
 
-part bars, laws
+part bars, laws, lines
 
 import ./planning/choice { Budget }
 import ./planning/gaps { Interval }

@@ -153,7 +153,8 @@ fn follow(number: F64, source: Interval, target: Interval, limits: Interval, sca
   }
 }
 
-fn confine(number: F64, low: F64, high: F64) -> F64 {
+// Holds a number that rounding may have moved within the limits that it would otherwise keep to.
+pub fn confine(number: F64, low: F64, high: F64) -> F64 {
   if number > high { high } else if number > low { number } else { low }
 }
 
