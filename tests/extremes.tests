@@ -1,0 +1,58 @@
+// The rules that hold exactly, on floats from the smallest to the largest.
+import brokenaxis { Axis, Options, Point, split_line }
+import ./samples { Digits, Few }
+
+table Magnitude | unit: F64 {
+  subnormal     | 5e-324
+  tiny          | 1e-200
+  one           | 1.0
+  coarse        | 1e16
+  huge          | 1e200
+  largest       | 9e305
+}
+
+// A round number of some size, or a float that's a few steps above one.
+data Odd { digits: Digits, magnitude: Magnitude, steps: Few }
+
+fn Odd.value(self) -> F64 {
+  var value = F64(@digits) * @magnitude.unit
+  for _ in 0..@steps { value = value.nextafter(F64.infinity()) }
+  value
+}
+
+type Portion = Int where 1 <= it <= 40
+
+test "floats of any size keep their data, their order and their total" (
+  data: [Odd; 5],
+  size: Magnitude,
+  marker: Portion,
+  margin: Few,
+  max_breaks: Few,
+  stray: Odd,
+) {
+  values = data.map(odd => odd.value()).sorted()
+  length = 101.0 * size.unit
+  options = Options {
+    length,
+    max_breaks,
+    min_gain: 0.0,
+    marker: F64(marker) * size.unit,
+    margin: F64(margin) * size.unit,
+  }
+
+  axis = Axis.new(values, options)
+  markers = axis.breaks().map(cut => cut.end - cut.start)
+  expect markers.all(each_marker => each_marker >= options.marker)
+  expect axis.stretches.sum(kept => kept.end - kept.start) + markers.sum() == length
+
+  positions = values.map(value => axis.position_of(value) else panic("{value} is hidden"))
+  expect positions.is_sorted()
+  if values[0] < values[4] { expect positions[0] == 0.0 and positions[4] == length }
+  expect positions.all(position => axis.value_at(position) is not none)
+
+  expect axis.split_bar(values[0], values[4]).size == axis.stretches.size
+  top = Point { x: values[4], y: values[4] }
+  pieces = split_line(axis, axis, Point { x: values[0], y: stray.value() }, top)
+  expect pieces.last() is some(last) and last.to.edge is :tip
+  expect pieces.last()?.to.x == positions[4] and pieces.last()?.to.y == positions[4]
+}
