@@ -60,6 +60,13 @@ test "options that make no sense are refused" {
   }
 }
 
+test "an axis reaches from the lowest thing that it's given to the highest" (chart: Chart) {
+  all = chart.values()
+    + chart.protected()
+    + chart.ranges().flat_map(range => [range.from, range.to])
+  expect all.min() == chart.axis().low() and all.max() == chart.axis().high()
+}
+
 test "no break hides a value, a range or a protected value" (chart: Chart) {
   for cut in chart.axis().breaks() {
     expect not (chart.values() + chart.protected()).any(value => cut.low < value < cut.high)
