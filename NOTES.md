@@ -13,3 +13,14 @@
 5. The stretches and the markers add up exactly to the length of my axis.
 6. A position leads back to the value that's drawn there.
 7. No bar or line is drawn through a marker, and none loses a part that the axis shows.
+
+## Other rules that a user would notice
+- Of two equally wide gaps, the lower is cut first.
+- A break hides only what's strictly between its `low` and `high`, so those two values are drawn, at the marker's edges.
+- Margins are only kept beside markers. The lowest and highest values are at the very ends of the axis.
+- An axis with a single value draws it in the middle, and its `scale()` is infinite.
+- A marker can't have a size of 0, since nobody could see the break. One that's too large to fit just means no breaks.
+- So that lengths add up exactly, `marker` and `margin` are rounded up to a multiple of the step between floats at `length`. Whole numbers and halves don't change.
+- Next to a value so large that a margin's worth of difference rounds away, the margin is still drawn in full. That stretch's `low` and `high` can then be equal.
+- With a `margin` of 0, a lone outlier's stretch has no length, and nor has the piece of a bar in it.
+- Values whose difference overflows an F64, such as -1e308 and 1e308, are refused on one axis or in one line.
