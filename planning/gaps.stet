@@ -39,6 +39,9 @@ pub fn survey(occupied: [Interval]) -> Survey? {
   for at, interval in sorted {
     invariant lowest <= reach and are_in_order(gaps, Interval { low: lowest, high: reach })
     invariant every passed in sorted[..at] { passed.high <= reach }
+
+    // A gap is clear of what has been passed, which ends by reach, and of the rest, which is
+    // sorted.
     invariant every gap in gaps {
       every other in sorted { gap.is_clear_of(other) }
     }
