@@ -6,10 +6,10 @@
 
 pub module
 
-part bars, laws, lines
+part bars, laws, lines, rules
 
 import ./planning/choice { Budget }
-import ./planning/gaps { Interval }
+import ./planning/gaps { Interval, Survey, are_in_order }
 import ./planning/layout { Spacing }
 import ./planning/scale { Scale }
 
@@ -75,6 +75,17 @@ pub fn Axis.new(
   ranges: [Range] = [],
   protected: [F64] = [],
 ) -> Axis fails Problem {
+  spec given = all_given(values, ranges, protected)
+
+  // It refuses only what can't be drawn, and gives a true reason.
+  claim succeeds == (options.make_sense() and can_share_an_axis(given))
+  claim if fails problem {
+    problem.is_true_of_options(options) or problem.is_true_of_data(values, ranges, protected)
+  }
+
+  // The axis reaches no further than what it was given.
+  claim if succeeds { given.has(result.low()) and given.has(result.high()) }
+
   claim if succeeds { result.length == options.length }
   claim if succeeds { result.stretches.size - 1 <= options.max_breaks }
   claim if succeeds {
@@ -92,8 +103,20 @@ pub fn Axis.new(
   }
 
   options.check()
-  survey = gaps.survey(intervals_of(values, ranges, protected)) else fail :no_values
-  if not survey.extent.width().is_finite() { fail :too_far_apart }
+  plan(survey_of(values, ranges, protected), options)
+}
+
+fn plan(survey: Survey, options: Options) -> Axis {
+  proved require are_in_order(survey.gaps, survey.extent), survey.extent.width().is_finite()
+  proved require options.make_sense()
+
+  claim result.length == options.length and result.stretches.size - 1 <= options.max_breaks
+  claim result.low() == survey.extent.low and result.high() == survey.extent.high
+  claim every low: F64 {
+    every high: F64 {
+      if survey.leaves_whole(low, high) { result.shows_all(low, high) }
+    }
+  }
 
   Options { length, max_breaks, min_gain, marker, margin } = options
   spacing = Spacing.new(length, marker, margin)
@@ -116,11 +139,51 @@ fn Options.check(self) fails Problem {
   if not (@margin.is_finite() and @margin >= 0.0) { fail :bad_margin }
 }
 
-fn intervals_of(values: [F64], ranges: [Range], protected: [F64]) -> List<Interval> fails Problem {
+fn survey_of(values: [F64], ranges: [Range], protected: [F64]) -> Survey fails Problem {
+  spec given = all_given(values, ranges, protected)
+
+  claim succeeds == can_share_an_axis(given)
+  claim if fails problem { problem.is_true_of_data(values, ranges, protected) }
+  claim if succeeds {
+    are_in_order(result.gaps, result.extent)
+      and result.extent.width().is_finite()
+      and given.has(result.extent.low)
+      and given.has(result.extent.high)
+  }
+
+  claim if succeeds {
+    (every value in values { result.leaves_whole(value, value) })
+      and (every value in protected { result.leaves_whole(value, value) })
+      and every range in ranges {
+        result.leaves_whole(min(range.from, range.to), max(range.from, range.to))
+      }
+  }
+
   if values.find_where(value => not value.is_finite()) is some(at) { fail :bad_value(at) }
   if ranges.find_where(range => not range.is_finite()) is some(at) { fail :bad_range(at) }
   if protected.find_where(value => not value.is_finite()) is some(at) { fail :bad_protected(at) }
 
+  survey = gaps.survey(intervals_of(values, ranges, protected)) else fail :no_values
+  prove every number in given { survey.extent.low <= number <= survey.extent.high }
+  prove given.has(survey.extent.low) and given.has(survey.extent.high)
+  if not survey.extent.width().is_finite() { fail :too_far_apart }
+
+  proof have_finite_differences(given, survey.extent)
+  survey
+}
+
+proof fn have_finite_differences(numbers: [F64], extent: Interval) {
+  require extent.width().is_finite()
+  require every number in numbers { extent.low <= number <= extent.high }
+
+  claim every a in numbers {
+    every b in numbers {
+      if b <= a { 0.0 <= a - b <= a - extent.low <= extent.width() }
+    }
+  }
+}
+
+fn intervals_of(values: [F64], ranges: [Range], protected: [F64]) -> List<Interval> {
   values.map(value => Interval { low: value, high: value })
     + ranges.map(range => Interval {
       low: min(range.from, range.to),

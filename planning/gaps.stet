@@ -21,6 +21,13 @@ pub spec fn are_in_order(gaps: [Interval], extent: Interval) -> Bool {
 // The extent reaches from the lowest occupied value to the highest.
 pub data Survey { extent: Interval, gaps: List<Interval> }
 
+// Whether the values from low to high are all within the extent, with no gap among them.
+pub spec fn Survey.leaves_whole(self, low: F64, high: F64) -> Bool {
+  @extent.low <= low
+    and high <= @extent.high
+    and every gap in @gaps { high <= gap.low or gap.high <= low }
+}
+
 // Returns none if nothing is occupied.
 pub fn survey(occupied: [Interval]) -> Survey? {
   claim (result is none) == occupied.is_empty()
@@ -33,12 +40,22 @@ pub fn survey(occupied: [Interval]) -> Survey? {
     }
   }
 
+  claim if result is some(found) {
+    (any interval in occupied { interval.low == found.extent.low })
+      and any interval in occupied { interval.high == found.extent.high }
+  }
+
   sorted = occupied.sorted_by(interval => interval.low)
   lowest = (try sorted.first()).low
   var gaps = List<Interval>(), reach = lowest
   for at, interval in sorted {
     invariant lowest <= reach and are_in_order(gaps, Interval { low: lowest, high: reach })
     invariant every passed in sorted[..at] { passed.high <= reach }
+    invariant if at == 0 {
+      reach == lowest
+    } else {
+      any passed in sorted { passed.high == reach }
+    }
 
     // A gap is clear of what has been passed, which ends by reach, and of the rest, which is
     // sorted.

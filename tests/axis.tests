@@ -47,6 +47,21 @@ test "data that can't be drawn is refused" {
   expect Axis.new([-1e308, 1e308], roomy) fails :too_far_apart
 }
 
+test "a refusal gives the index of the first bad item in its own list" {
+  at = each(0..4)
+  numbers = List.filled_by(4, index => if index < at { 1.0 } else { F64.nan() })
+  ranges = numbers.map(number => Range { from: 0.0, to: number })
+  good = [Range { from: 0.0, to: 1.0 }]
+  expect Axis.new(numbers, roomy, good, [1.0]) fails :bad_value(index) and index == at
+  expect Axis.new([1.0], roomy, ranges, [1.0]) fails :bad_range(index) and index == at
+  expect Axis.new([1.0], roomy, good, numbers) fails :bad_protected(index) and index == at
+}
+
+test "a range or a protected value is enough for an axis" {
+  expect Axis.new([], roomy, [Range { from: 2.0, to: 1.0 }]).high() == 2.0
+  expect Axis.new([], roomy, protected: [3.0]).high() == 3.0
+}
+
 test "options that make no sense are refused" {
   bad = each(-1.0, F64.nan())
   expect Axis.new([1.0], Options { ..roomy, min_gain: bad }) fails :bad_min_gain
@@ -116,17 +131,27 @@ test "the stretches and markers add up exactly to the axis" (chart: Chart) {
   expect_exact_total(chart.axis(), chart.options().length)
 }
 
+// Makes a size that Options allows out of any float.
+fn as_size(number: F64) -> F64 {
+  if number.is_finite() and number != 0.0 { number.abs() } else { 1.0 }
+}
+
 test "they add up for floats of any size" (all: List<F64>, length: F64, marker: F64, margin: F64) {
   values = all.filter(value => value.is_finite())
   options = Options {
-    length: length.abs(),
+    length: as_size(length),
     max_breaks: 4,
     min_gain: 0.0,
-    marker: marker.abs(),
-    margin: margin.abs(),
+    marker: as_size(marker),
+    margin: if margin == 0.0 { margin } else { as_size(margin) },
   }
 
-  // The tests above cover what's refused.
-  axis = Axis.new(values, options) catch _ { return }
+  is_too_wide = values.any(a => values.any(b => a - b == F64.infinity()))
+  axis = Axis.new(values, options) catch problem {
+    expect problem == if is_too_wide { :too_far_apart } else { :no_values }
+    expect is_too_wide or values.is_empty()
+    return
+  }
+
   expect_exact_total(axis, options.length)
 }
