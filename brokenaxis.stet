@@ -6,12 +6,15 @@
 
 pub module
 
+must not panic
+
 part bars, laws, lines, rules
 
 import ./planning/choice { Budget }
 import ./planning/gaps { Interval, Survey, are_in_order }
-import ./planning/layout { Spacing }
+import ./planning/layout
 import ./planning/scale { Scale }
+import ./planning/spacing { Spacing }
 
 // All of these but max_breaks are distances along the axis.
 pub data Options {
@@ -120,11 +123,10 @@ fn plan(survey: Survey, options: Options) -> Axis {
 
   Options { length, max_breaks, min_gain, marker, margin } = options
   spacing = Spacing.new(length, marker, margin)
-  budget = Budget { length, cost: spacing.break_cost(), max_breaks, min_gain }
-  cuts = choice.choose(survey, budget)
+  cuts = choice.choose(survey, Budget { spacing, max_breaks, min_gain })
   shared = Scale {
     width: choice.kept_width(survey.extent, cuts),
-    room: budget.room_after(cuts.size),
+    room: spacing.distance(spacing.room_after(cuts.size)),
   }
 
   Axis { length, stretches: layout.lay_out(survey.extent, cuts, shared, spacing), shared }
@@ -184,6 +186,9 @@ proof fn have_finite_differences(numbers: [F64], extent: Interval) {
 }
 
 fn intervals_of(values: [F64], ranges: [Range], protected: [F64]) -> List<Interval> {
+  proved require every value in values + protected { value.is_finite() }
+  proved require every range in ranges { range.is_finite() }
+
   values.map(value => Interval { low: value, high: value })
     + ranges.map(range => Interval {
       low: min(range.from, range.to),

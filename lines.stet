@@ -24,13 +24,17 @@ pub fn split_line(x_axis: Axis, y_axis: Axis, from: Point, to: Point) -> List<Li
   }
 
   if not (from.is_finite() and to.is_finite()) { fail :bad_end }
-  if not ((to.x - from.x).is_finite() and (to.y - from.y).is_finite()) { fail :too_far_apart }
+  if not (difference(from.x, to.x).is_finite() and difference(from.y, to.y).is_finite()) {
+    fail :too_far_apart
+  }
 
   // The line is cut into columns by the x axis, and then each column by the y axis.
   var pieces = List<LinePiece>()
   for column in x_axis.split_bar(from.x, to.x) {
     enters = if column.from.edge is :tip { from.y } else { y_on_line(from, to, column.from.value) }
     leaves = if column.to.edge is :tip { to.y } else { y_on_line(from, to, column.to.value) }
+    proof can_measure_within(from.y, to.y, enters, leaves)
+    proof can_measure_within(0.0, x_axis.length, column.from.position, column.to.position)
     for row in y_axis.split_bar(enters, leaves) {
       pieces.push(LinePiece {
         from: line_end(column.from, row.from, column, enters, leaves),
@@ -44,11 +48,32 @@ pub fn split_line(x_axis: Axis, y_axis: Axis, from: Point, to: Point) -> List<Li
 
 fn Point.is_finite(self) -> Bool { @x.is_finite() and @y.is_finite() }
 
-fn y_on_line(from: Point, to: Point, x: F64) -> F64 { interpolate(x, from.x, to.x, from.y, to.y) }
+fn y_on_line(from: Point, to: Point, x: F64) -> F64 {
+  proved require can_measure(from.x, to.x), can_measure(from.y, to.y)
+
+  interpolate(x, from.x, to.x, from.y, to.y)
+}
+
+fn difference(a: F64, b: F64) -> F64 { max(a, b) - min(a, b) }
+
+pub spec fn can_measure(a: F64, b: F64) -> Bool {
+  a.is_finite() and b.is_finite() and (max(a, b) - min(a, b)).is_finite()
+}
+
+proof fn can_measure_within(from: F64, to: F64, a: F64, b: F64) {
+  require can_measure(from, to)
+  require min(from, to) <= a <= max(from, to), min(from, to) <= b <= max(from, to)
+
+  claim can_measure(a, b)
+
+  prove 0.0 <= difference(a, b) <= max(a, b) - min(from, to) <= difference(from, to)
+}
 
 // Returns one end of a piece, in a column that the line enters and leaves at two y values. It's at
 // the column's own end unless the y axis stops it sooner.
 fn line_end(x: BarEnd, y: BarEnd, column: BarPiece, enters: F64, leaves: F64) -> LineEnd {
+  proved require can_measure(enters, leaves), can_measure(column.from.position, column.to.position)
+
   if y.edge is :tip {
     return LineEnd { x: x.position, y: y.position, edge: x.edge }
   }
@@ -59,11 +84,11 @@ fn line_end(x: BarEnd, y: BarEnd, column: BarPiece, enters: F64, leaves: F64) ->
 
 // Returns the number that's as far along from first to last as `at` is from `from` to `to`.
 fn interpolate(at: F64, from: F64, to: F64, first: F64, last: F64) -> F64 {
-  require first.is_finite(), last.is_finite()
+  proved require can_measure(from, to), can_measure(first, last)
 
   claim min(first, last) <= result <= max(first, last)
 
-  slope = Scale { width: (to - from).abs(), room: (last - first).abs() }
+  slope = Scale { width: difference(from, to), room: difference(first, last) }
   direction = if first <= last { 1.0 } else { -1.0 }
 
   // It measures from the nearer end, since the other may be an outlier that would swamp the answer.

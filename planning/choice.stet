@@ -1,15 +1,9 @@
 // Decides which gaps to cut out.
-import ./gaps { Interval, Survey, are_in_order }
+import ./gaps { Interval, Survey, add_widths, are_in_order }
 import ./scale { Scale }
+import ./spacing { Spacing }
 
-// The cost is the room that one break takes up.
-pub data Budget { length: F64, cost: F64, max_breaks: Size, min_gain: F64 }
-
-// Returns the room that's left for the data once some breaks are paid for.
-pub fn Budget.room_after(self, breaks: Size) -> F64 {
-  // A cost can be infinite, and 0 times that is NaN.
-  if breaks == 0 { @length } else { @length - F64(breaks) * @cost }
-}
+pub data Budget { spacing: Spacing, max_breaks: Size, min_gain: F64 }
 
 // Returns the gaps to cut, from lowest to highest.
 //
@@ -20,7 +14,7 @@ pub fn Budget.room_after(self, breaks: Size) -> F64 {
 pub fn choose(survey: Survey, budget: Budget) -> List<Interval> {
   proved require are_in_order(survey.gaps, survey.extent)
 
-  claim result.size <= budget.max_breaks
+  claim result.size <= budget.max_breaks and budget.spacing.fits(result.size)
   claim every cut in result { survey.gaps.has(cut) }
   claim are_in_order(result, survey.extent)
 
@@ -31,32 +25,39 @@ pub fn choose(survey: Survey, budget: Budget) -> List<Interval> {
   while cuts.last() is some(narrowest) {
     decreases cuts.size
 
-    with_gap = add_within(survey.extent, kept, narrowest.width())
-    if kept > 0.0 and budget.room_after(cuts.size) > 0.0 {
-      without_break = Scale { width: with_gap, room: budget.room_after(cuts.size - 1) }
-      gain = without_break.distance_of(narrowest.width()) - budget.cost
-      if gain > 0.0 and gain >= budget.min_gain { break }
-    }
-
-    kept = with_gap
+    if budget.is_worth_cutting(narrowest.width(), kept, cuts.size) { break }
+    kept = add_widths(kept, narrowest.width())
     _ = cuts.pop()
   }
 
   cuts.sorted_by(cut => cut.low)
 }
 
+// Whether a gap gains enough as one of so many breaks, which leave a width of `kept` between them.
+fn Budget.is_worth_cutting(self, gap: F64, kept: F64, breaks: Size) -> Bool {
+  require gap >= 0.0, breaks > 0
+
+  if not (kept > 0.0 and @spacing.fits(breaks)) { return false }
+
+  room = @spacing.distance(@spacing.room_after(breaks - 1))
+  without_break = Scale { width: add_widths(kept, gap), room }
+  gain = without_break.distance_of(gap) - @spacing.distance(@spacing.break_cost())
+  gain > 0.0 and gain >= @min_gain
+}
+
 // Returns the width that's left between some cuts, which go from lowest to highest. It adds up what
 // is kept, since taking a huge gap away from the whole would leave only rounding error.
 pub fn kept_width(extent: Interval, cuts: [Interval]) -> F64 {
+  claim if are_in_order(cuts, extent) { 0.0 <= result <= F64.max_value() }
+
   var kept = 0.0, low = extent.low
-  for cut in cuts {
-    kept = add_within(extent, kept, cut.low - low)
+  for at, cut in cuts {
+    invariant low == if at == 0 { extent.low } else { cuts[at - 1].high }
+    invariant if are_in_order(cuts, extent) { kept >= 0.0 }
+
+    kept = add_widths(kept, cut.low - low)
     low = cut.high
   }
 
-  add_within(extent, kept, extent.high - low)
+  add_widths(kept, extent.high - low)
 }
-
-// Adds the widths of two parts of the extent. Rounding could take the sum past the whole, which for
-// the widest extents is infinity.
-fn add_within(extent: Interval, a: F64, b: F64) -> F64 { min(a + b, extent.width()) }

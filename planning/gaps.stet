@@ -5,6 +5,9 @@ pub data Interval { low: F64, high: F64 } where low.is_finite(), high.is_finite(
 
 pub fn Interval.width(self) -> F64 { @high - @low }
 
+// Adds the widths of two parts of an axis. On the widest axes, rounding could make that infinite.
+pub fn add_widths(a: F64, b: F64) -> F64 { min(a + b, F64.max_value()) }
+
 // A gap is the values strictly between its ends, so the data at its ends isn't in it.
 pub spec fn Interval.is_clear_of(self, occupied: Interval) -> Bool {
   occupied.high <= @low or @high <= occupied.low

@@ -1,6 +1,7 @@
 // Lays the kept stretches and the markers end to end along the axis.
-import ./gaps { Interval, are_in_order }
+import ./gaps { Interval, add_widths, are_in_order }
 import ./scale { Scale, keeps_order }
+import ./spacing { Grains, Spacing, distances_keep_order, rounding_keeps_order }
 
 // A part of the axis that's kept. The values from low to high are drawn from start to end.
 pub type Stretch {
@@ -15,27 +16,6 @@ pub type Stretch {
 }
   where F64.min_value() <= low <= occupied.low and occupied.high <= high <= F64.max_value(),
     0.0 <= start <= drawn.low and drawn.high <= end <= F64.max_value()
-
-// Every position in a layout is a multiple of the grain, which is the step between floats at the
-// far end of the axis. That makes each sum and difference of lengths along the axis exact.
-pub type Spacing { length: F64, marker: F64, margin: F64, grain: F64 }
-
-pub fn Spacing.new(length: F64, marker: F64, margin: F64) -> Spacing {
-  grain = length - length.nextafter(0.0)
-  Spacing { length, marker: round_up(marker, grain), margin: round_up(margin, grain), grain }
-}
-
-fn round_up(size: F64, grain: F64) -> F64 {
-  if 0.0 < size < grain { grain } else { (size / grain).ceil() * grain }
-}
-
-pub fn Spacing.break_cost(self) -> F64 { @marker + 2.0 * @margin }
-
-// Returns how much of the room is used by the first so much of the kept width. Rounding these
-// totals, and not each stretch's length, keeps errors from adding up.
-fn Spacing.room_used(self, scale: Scale, width: F64) -> F64 {
-  min((scale.distance_of(width) / @grain).round() * @grain, scale.room)
-}
 
 // Whether the stretches go from lowest to highest without overlapping.
 pub spec fn are_apart(stretches: [Stretch]) -> Bool {
@@ -62,7 +42,7 @@ pub fn lay_out(
   spacing: Spacing,
 ) -> List<Stretch> {
   proved require are_in_order(cuts, extent)
-  require spacing.marker >= 0.0
+  require spacing.fits(cuts.size)
 
   claim result.size == cuts.size + 1 and fill_axis(result, spacing.length)
   claim result[0].low == extent.low and result[cuts.size].high == extent.high
@@ -77,26 +57,45 @@ pub fn lay_out(
     return [Stretch { low, high, start: 0.0, end: spacing.length, occupied: extent, drawn: middle }]
   }
 
+  room = spacing.room_after(cuts.size)
+  margin = scale.difference_of(spacing.distance(spacing.margin))
   var stretches = List<Stretch>()
-  var low = extent.low, occupied_low = extent.low, start = 0.0, drawn_low = 0.0, width = 0.0
+  var low = extent.low, occupied_low = extent.low, width = 0.0, start = 0, drawn_low = 0
   for at, cut in cuts {
-    // The prover can do without these, but takes much longer.
     invariant stretches.size == at and are_apart(stretches)
-    invariant every laid in stretches { laid.high < low and laid.end <= start }
+    invariant every laid in stretches { laid.high < low and laid.end <= spacing.distance(start) }
     invariant if at == 0 {
-      low == extent.low and start == 0.0
+      low == extent.low and occupied_low == extent.low and start == 0
     } else {
-      stretches[0].low == extent.low and stretches[0].start == 0.0 and low <= cuts[at - 1].high
+      stretches[0].low == extent.low
+        and stretches[0].start == 0.0
+        and occupied_low == cuts[at - 1].high
     }
 
-    hidden = without_margins(cut, scale.difference_of(spacing.margin))
+    invariant every i in 0..at { cuts[i].low <= stretches[i].high }
+    invariant every i in 1..at { stretches[i].low <= cuts[i - 1].high }
+    invariant extent.low <= low <= occupied_low <= extent.high and 0.0 <= width <= F64.max_value()
+    invariant 0 <= start <= drawn_low
+    invariant drawn_low == room_used(spacing, scale, width, room) + at * spacing.break_cost()
+
+    hidden = without_margins(cut, margin)
     occupied = Interval { low: occupied_low, high: cut.low }
-    room_before = spacing.room_used(scale, width)
-    width += occupied.width()
-    drawn_high = drawn_low + (spacing.room_used(scale, width) - room_before)
-    drawn = Interval { low: drawn_low, high: drawn_high }
+    spec width_before = width
+    width = add_widths(width, occupied.width())
+    proof keeps_order(scale, width_before, width)
+    proof rounding_keeps_order(
+      spacing,
+      scale.distance_of(width_before),
+      scale.distance_of(width),
+      room,
+    )
+    drawn_high = room_used(spacing, scale, width, room) + at * spacing.break_cost()
     end = drawn_high + spacing.margin
-    stretches.push(Stretch { low, high: hidden.low, start, end, occupied, drawn })
+    proof distances_keep_order(spacing, start, end)
+    proof distances_keep_order(spacing, end, end + spacing.marker)
+    stretches.push(
+      Stretch.new(low, hidden.low, occupied, Place { start, drawn_low, drawn_high, end }, spacing)
+    )
 
     low = hidden.high
     occupied_low = cut.high
@@ -105,9 +104,40 @@ pub fn lay_out(
   }
 
   occupied = Interval { low: occupied_low, high: extent.high }
-  drawn = Interval { low: drawn_low, high: spacing.length }
-  stretches.push(Stretch { low, high: extent.high, start, end: spacing.length, occupied, drawn })
+  place = Place { start, drawn_low, drawn_high: spacing.total, end: spacing.total }
+  stretches.push(Stretch.new(low, extent.high, occupied, place, spacing))
   stretches
+}
+
+// Returns how much of the room is used by the first so much of the kept width. Rounding these
+// totals, and not each stretch's length, keeps errors from adding up.
+fn room_used(spacing: Spacing, scale: Scale, width: F64, room: Grains) -> Grains {
+  claim result <= room
+
+  spacing.round(scale.distance_of(width), room)
+}
+
+// Where a stretch and its data are, in grains from the low end of the axis.
+data Place { start: Int, drawn_low: Int, drawn_high: Int, end: Int }
+  where 0 <= start <= drawn_low <= drawn_high <= end
+
+fn Stretch.new(low: F64, high: F64, occupied: Interval, place: Place, spacing: Spacing) -> Stretch {
+  require F64.min_value() <= low <= occupied.low, occupied.high <= high <= F64.max_value()
+
+  proof distances_keep_order(spacing, place.start, place.drawn_low)
+  proof distances_keep_order(spacing, place.drawn_low, place.drawn_high)
+  proof distances_keep_order(spacing, place.drawn_high, place.end)
+  Stretch {
+    low,
+    high,
+    start: spacing.distance(place.start),
+    end: spacing.distance(place.end),
+    occupied,
+    drawn: Interval {
+      low: spacing.distance(place.drawn_low),
+      high: spacing.distance(place.drawn_high),
+    },
+  }
 }
 
 // Returns the part of a gap that its break hides.

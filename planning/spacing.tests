@@ -1,0 +1,28 @@
+fn expect_exact_grains(length: F64) {
+  spacing = Spacing.new(length, 0.0, 0.0)
+  expect spacing.grain() == length - length.nextafter(0.0)
+  expect F64(spacing.total) * spacing.grain() == length
+  expect spacing.distance(spacing.total - 1) == length.nextafter(0.0)
+}
+
+test "a grain is the step below the length, at each power of two and next to it" {
+  for exponent in -1073..=1023 {
+    power = F64(1).ldexp(exponent)
+    for toward in [0.0, power, F64.infinity()] { expect_exact_grains(power.nextafter(toward)) }
+  }
+
+  expect_exact_grains(F64.max_value())
+}
+
+test "a grain is the step below any length" (length: F64) {
+  if length.is_finite() and length != 0.0 { expect_exact_grains(length.abs()) }
+}
+
+test "sizes are rounded up, to at least a grain and at most the axis" {
+  spacing = Spacing.new(400.0, 0.1, 8.0)
+  expect 0.1 < spacing.distance(spacing.marker) < 0.1 + spacing.grain()
+  expect spacing.distance(spacing.margin) == 8.0
+
+  odd = Spacing.new(1e300, 5e-324, F64.max_value())
+  expect odd.marker == 1 and odd.margin == odd.total
+}
