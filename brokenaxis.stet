@@ -14,7 +14,7 @@ import ./planning/choice { Budget }
 import ./planning/gaps { Interval, Survey, are_in_order }
 import ./planning/layout
 import ./planning/scale { Scale }
-import ./planning/spacing { Spacing }
+import ./planning/spacing { Spacing, is_ordinary_length }
 
 // All of these but max_breaks are distances along the axis.
 pub data Options {
@@ -105,6 +105,17 @@ pub fn Axis.new(
     }
   }
 
+  // Each marker has the size that was asked for. At any size, it's only rounded up, and by no more
+  // than the step between floats at the end of the axis.
+  claim if succeeds and is_ordinary_length(options.length) { result.has_markers_of(options.marker) }
+  tested claim if succeeds {
+    every cut in result.breaks() {
+      0.0
+        <= (cut.end - cut.start) - options.marker
+        <= options.length - options.length.nextafter(0.0)
+    }
+  }
+
   options.check()
   plan(survey_of(values, ranges, protected), options)
 }
@@ -120,6 +131,8 @@ fn plan(survey: Survey, options: Options) -> Axis {
       if survey.leaves_whole(low, high) { result.shows_all(low, high) }
     }
   }
+
+  claim if is_ordinary_length(options.length) { result.has_markers_of(options.marker) }
 
   Options { length, max_breaks, min_gain, marker, margin } = options
   spacing = Spacing.new(length, marker, margin)

@@ -52,3 +52,12 @@ pub spec fn Problem.is_true_of_data(
     else => false
   }
 }
+
+// How far rounding may move anything on an axis of ordinary size.
+pub spec fn Axis.tolerance(self) -> F64 { @length * 1e-12 }
+
+pub spec fn Axis.has_markers_of(self, size: F64) -> Bool {
+  every at in 1..@stretches.size {
+    (@stretches[at].start - @stretches[at - 1].end).is_near(size, @tolerance())
+  }
+}

@@ -1,7 +1,7 @@
 // Lays the kept stretches and the markers end to end along the axis.
 import ./gaps { Interval, add_widths, are_in_order }
 import ./scale { Scale, keeps_order }
-import ./spacing { Grains, Spacing, distances_keep_order, rounding_keeps_order }
+import ./spacing { Grains, Spacing, distances_keep_order, leaves_a_marker, rounding_keeps_order }
 
 // A part of the axis that's kept. The values from low to high are drawn from start to end.
 pub type Stretch {
@@ -50,6 +50,8 @@ pub fn lay_out(
     cut.low <= result[at].high and result[at + 1].low <= cut.high
   }
 
+  claim every at in 1..result.size { spacing.has_marker(result[at - 1].end, result[at].start) }
+
   // A single value has no scale to fill the axis with, so it goes in the middle.
   if extent.low == extent.high {
     middle = Interval { low: spacing.length / 2.0, high: spacing.length / 2.0 }
@@ -76,6 +78,11 @@ pub fn lay_out(
     invariant every i in 1..at { stretches[i].low <= cuts[i - 1].high }
     invariant extent.low <= low <= occupied_low <= extent.high and 0.0 <= width <= F64.max_value()
     invariant 0 <= start <= drawn_low
+    invariant every i in 1..at { spacing.has_marker(stretches[i - 1].end, stretches[i].start) }
+    invariant if at > 0 {
+      spacing.has_marker(stretches[at - 1].end, spacing.distance(start))
+    }
+
     invariant drawn_low == room_used(spacing, scale, width, room) + at * spacing.break_cost()
 
     hidden = without_margins(cut, margin)
@@ -92,7 +99,7 @@ pub fn lay_out(
     drawn_high = room_used(spacing, scale, width, room) + at * spacing.break_cost()
     end = drawn_high + spacing.margin
     proof distances_keep_order(spacing, start, end)
-    proof distances_keep_order(spacing, end, end + spacing.marker)
+    proof leaves_a_marker(spacing, end)
     stretches.push(
       Stretch.new(low, hidden.low, occupied, Place { start, drawn_low, drawn_high, end }, spacing)
     )

@@ -3,6 +3,8 @@
 // A grain is the step between floats at the far end of the axis. Every multiple of it along the
 // axis is an F64, which makes each sum and difference of lengths exact.
 
+part proofs/spacing
+
 pub type Grains = Int where 0 <= it <= 1 << 53
 
 // A marker or a margin that's longer than the axis is counted as the whole of it. No break fits
@@ -18,6 +20,10 @@ pub fn Spacing.new(length: F64, marker: F64, margin: F64) -> Spacing {
   require 0.0 < length <= F64.max_value()
 
   claim result.length == length
+  claim if is_ordinary_length(length) { result.total >= 1 << 52 }
+  claim if is_ordinary_length(length) {
+    result.stands_for(result.marker, marker) and result.stands_for(result.margin, margin)
+  }
 
   bare = Spacing { length, total: grains_in(length), marker: 0, margin: 0 }
   Spacing { ..bare, marker: bare.round_up(marker), margin: bare.round_up(margin) }
@@ -28,6 +34,7 @@ fn grains_in(length: F64) -> Grains {
   require 0.0 < length <= F64.max_value()
 
   claim result > 0
+  claim if is_ordinary_length(length) { result >= 1 << 52 }
 
   below = length.bits() - 1
   is_subnormal = below < 1 << 52
@@ -37,6 +44,8 @@ fn grains_in(length: F64) -> Grains {
 fn Spacing.grain(self) -> F64 { @length / F64(@total) }
 
 fn Spacing.round_up(self, size: F64) -> Grains {
+  claim if @is_ordinary() { @stands_for(result, size) }
+
   // A tiny size divided by a huge grain is 0.
   (size / @grain()).ceil().to_int_clamped(if size > 0.0 { 1 } else { 0 }, @total)
 }
@@ -71,24 +80,21 @@ pub fn Spacing.room_after(self, breaks: Size) -> Grains {
   @total - breaks * @break_cost()
 }
 
-pub proof fn distances_keep_order(spacing: Spacing, fewer: Int, more: Int) {
-  require 0 <= fewer <= more
+// The prover can only bound rounding errors for numbers that have a range.
+pub spec fn is_ordinary_length(length: F64) -> Bool { 1e-9 <= length <= 1e9 }
 
-  claim spacing.distance(fewer) <= spacing.distance(more)
+pub spec fn Spacing.is_ordinary(self) -> Bool { is_ordinary_length(@length) and @total >= 1 << 52 }
 
-  prove 0.0 <= spacing.grain() <= spacing.length
-  prove 0.0 <= F64(fewer) <= F64(more)
-  prove F64(fewer) * spacing.grain() <= F64(more) * spacing.grain()
+// Whether some grains are a size that was asked for, or else fill the axis.
+pub spec fn Spacing.stands_for(self, grains: Grains, size: F64) -> Bool {
+  if size >= 0.0 and grains < @total {
+    size <= 2.0 * @length and @distance(grains).is_near(size, @length * 2e-15)
+  }
 }
 
-pub proof fn rounding_keeps_order(spacing: Spacing, shorter: F64, longer: F64, limit: Grains) {
-  require 0.0 <= shorter <= longer
-
-  claim spacing.round(shorter, limit) <= spacing.round(longer, limit)
-
-  spec a = shorter / spacing.grain()
-  spec b = longer / spacing.grain()
-  prove 0.0 <= spacing.grain() <= spacing.length
-  prove a.is_nan() or 0.0 <= a <= b
-  prove a.is_nan() or 0.0 <= a * 2.0 <= b * 2.0
+// Whether the space between two positions is that of a marker.
+pub spec fn Spacing.has_marker(self, start: F64, end: F64) -> Bool {
+  opaque
+  0.0 <= start <= end <= @length
+    and if @is_ordinary() { (end - start).is_near(@distance(@marker), @length * 2e-15) }
 }
