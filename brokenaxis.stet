@@ -116,6 +116,13 @@ pub fn Axis.new(
     }
   }
 
+  // Adding up the lengths as F64s rounds nothing. In exact numbers, laws.stet proves the total.
+  tested claim if succeeds {
+    result.stretches.sum(kept => kept.end - kept.start)
+        + result.breaks().sum(cut => cut.end - cut.start)
+      == options.length
+  }
+
   options.check()
   plan(survey_of(values, ranges, protected), options)
 }

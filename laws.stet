@@ -27,3 +27,32 @@ pub proof fn later_positions_never_have_smaller_values(axis: Axis, earlier: F64,
     layout.maps_in_order(stretch, earlier, later, axis.shared)
   }
 }
+
+// The lengths of the stretches and the markers add up to the axis's, with no rounding at all.
+pub proof fn lengths_add_up_exactly(axis: Axis) {
+  claim exact_total(axis.stretches) == exactly(axis.length)
+
+  total_is_the_span(axis.stretches)
+}
+
+proof fn total_is_the_span(stretches: [Stretch]) {
+  require stretches.size > 0
+
+  claim exact_total(stretches)
+    == exactly(stretches[stretches.size - 1].end) - exactly(stretches[0].start)
+}
+
+// Adds up the length of each stretch, and of the marker below it.
+pub spec fn exact_total(stretches: [Stretch]) -> Int {
+  last = stretches.last() else return 0
+  rest = stretches[..stretches.size - 1]
+  marker = if rest.last() is some(below) { exactly(last.start) - exactly(below.end) } else { 0 }
+  exact_total(rest) + marker + (exactly(last.end) - exactly(last.start))
+}
+
+// A position as a whole number of the smallest F64, which is 2^-1074.
+pub spec fn exactly(position: F64) -> Int {
+  exponent = Int(position.bits() >> 52) % 2048
+  fraction = Int(position.bits() % (1 << 52))
+  if exponent == 0 { fraction } else { ((1 << 52) + fraction) << (exponent - 1) }
+}
