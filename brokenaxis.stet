@@ -13,8 +13,9 @@ part bars, laws, lines, rules
 import ./planning/choice { Budget }
 import ./planning/gaps { Interval, Survey, are_in_order }
 import ./planning/layout
+import ./planning/proofs/products { is_ordinary_length }
 import ./planning/scale { Scale }
-import ./planning/spacing { Spacing, is_ordinary_length }
+import ./planning/spacing { Spacing }
 
 // All of these but max_breaks are distances along the axis.
 pub data Options {
@@ -69,6 +70,8 @@ Problem is Shown {
 
 pub type Axis { pub readonly length: F64, pub readonly stretches: List<Stretch>, shared: Scale }
   claim layout.fill_axis(@stretches, @length)
+  claim identical(@shared.width, layout.data_width(@stretches, @stretches.size))
+  claim every stretch in @stretches { layout.is_to_scale(stretch, @shared, @length) }
 
 // Plans an axis that reaches from the lowest to the highest of all that it's given. To keep a
 // baseline or a threshold in view, or to extend the axis, protect that value.
@@ -149,7 +152,9 @@ fn plan(survey: Survey, options: Options) -> Axis {
     room: spacing.distance(spacing.room_after(cuts.size)),
   }
 
-  Axis { length, stretches: layout.lay_out(survey.extent, cuts, shared, spacing), shared }
+  stretches = layout.lay_out(survey.extent, cuts, shared, spacing)
+  proof layout.have_the_kept_width(stretches, survey.extent, cuts, stretches.size)
+  Axis { length, stretches, shared }
 }
 
 fn Options.check(self) fails Problem {

@@ -28,6 +28,28 @@ pub proof fn later_positions_never_have_smaller_values(axis: Axis, earlier: F64,
   }
 }
 
+// In every stretch, margins included, two values are as far apart as axis.scale() says. Rounding
+// can change that by a little of the axis's length, and a little of the values' own size.
+pub proof fn stretches_share_one_scale(axis: Axis, at: Size, a: F64, b: F64) {
+  require axis.is_ordinary(), at < axis.stretches.size
+
+  spec stretch = axis.stretches[at]
+  spec size = max(stretch.low.abs(), stretch.high.abs())
+
+  require size <= 1e20, stretch.low <= a <= b <= stretch.high
+
+  claim axis.position_of(a) is some(first)
+    and axis.position_of(b) is some(second)
+    and (second - first).is_near(
+      (b - a) * axis.scale(),
+      axis.tolerance() + size * axis.scale() * 1e-13,
+    )
+
+  prove axis.stretches.partition_point(other => other.high < a) == at
+  prove axis.stretches.partition_point(other => other.high < b) == at
+  layout.maps_to_scale(stretch, a, b, axis.shared, axis.length)
+}
+
 // The lengths of the stretches and the markers add up to the axis's, with no rounding at all.
 pub proof fn lengths_add_up_exactly(axis: Axis) {
   claim exact_total(axis.stretches) == exactly(axis.length)

@@ -53,6 +53,14 @@ pub spec fn Problem.is_true_of_data(
   }
 }
 
+// The width of the values that are left once the cut gaps are taken out.
+pub spec fn Axis.kept_width(self) -> F64 { layout.data_width(@stretches, @stretches.size) }
+
+// The prover can only bound rounding errors for numbers that have a range.
+pub spec fn Axis.is_ordinary(self) -> Bool {
+  1e-9 <= @length <= 1e9 and 1e-20 <= @kept_width() <= 1e20
+}
+
 // How far rounding may move anything on an axis of ordinary size.
 pub spec fn Axis.tolerance(self) -> F64 { @length * 1e-12 }
 

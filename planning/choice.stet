@@ -1,5 +1,5 @@
 // Decides which gaps to cut out.
-import ./gaps { Interval, Survey, add_widths, are_in_order }
+import ./gaps { Interval, Survey, add_widths, are_in_order, width_of_first }
 import ./scale { Scale }
 import ./spacing { Spacing }
 
@@ -49,10 +49,12 @@ fn Budget.is_worth_cutting(self, gap: F64, kept: F64, breaks: Size) -> Bool {
 // is kept, since taking a huge gap away from the whole would leave only rounding error.
 pub fn kept_width(extent: Interval, cuts: [Interval]) -> F64 {
   claim if are_in_order(cuts, extent) { 0.0 <= result <= F64.max_value() }
+  claim identical(result, width_of_first(extent, cuts, cuts.size + 1))
 
   var kept = 0.0, low = extent.low
   for at, cut in cuts {
-    invariant low == if at == 0 { extent.low } else { cuts[at - 1].high }
+    invariant identical(low, gaps.kept_low(extent, cuts, at))
+    invariant identical(kept, width_of_first(extent, cuts, at))
     invariant if are_in_order(cuts, extent) { kept >= 0.0 }
 
     kept = add_widths(kept, cut.low - low)

@@ -21,6 +21,40 @@ pub spec fn are_in_order(gaps: [Interval], extent: Interval) -> Bool {
     }
 }
 
+// The ends of the part of the extent that's kept just below the cut at an index, or above them all.
+pub spec fn kept_low(extent: Interval, cuts: [Interval], at: Int) -> F64 {
+  if 0 < at <= cuts.size { cuts[at - 1].high } else { extent.low }
+}
+
+pub spec fn kept_high(extent: Interval, cuts: [Interval], at: Int) -> F64 {
+  if 0 <= at < cuts.size { cuts[at].low } else { extent.high }
+}
+
+// The total width of the first so many of those parts.
+pub spec fn width_of_first(extent: Interval, cuts: [Interval], count: Int) -> F64 {
+  if count <= 0 { return 0.0 }
+  last = count - 1
+  add_widths(
+    width_of_first(extent, cuts, last),
+    kept_high(extent, cuts, last) - kept_low(extent, cuts, last),
+  )
+}
+
+pub proof fn widths_only_grow(extent: Interval, cuts: [Interval], fewer: Int, more: Int) {
+  require are_in_order(cuts, extent), 0 <= fewer <= more <= cuts.size + 1
+  decreases more
+
+  claim 0.0
+    <= width_of_first(extent, cuts, fewer)
+    <= width_of_first(extent, cuts, more)
+    <= F64.max_value()
+
+  if more > 0 {
+    widths_only_grow(extent, cuts, min(fewer, more - 1), more - 1)
+    prove kept_low(extent, cuts, more - 1) <= kept_high(extent, cuts, more - 1)
+  }
+}
+
 // The extent reaches from the lowest occupied value to the highest.
 pub data Survey { extent: Interval, gaps: List<Interval> }
 

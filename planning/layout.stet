@@ -1,7 +1,14 @@
 // Lays the kept stretches and the markers end to end along the axis.
-import ./gaps { Interval, add_widths, are_in_order }
+
+part proofs/layout
+
+import ./gaps { Interval, add_widths, are_in_order, kept_high, kept_low, width_of_first }
+import ./proofs/products { are_in_range, is_ordinary_length, slack_of }
 import ./scale { Scale, keeps_order }
-import ./spacing { Grains, Spacing, distances_keep_order, leaves_a_marker, rounding_keeps_order }
+import ./spacing {
+  Grains, Spacing, distances_add_up, distances_keep_order, is_no_less_than_a_grain, leaves_a_marker,
+  rounding_keeps_order, rounds_to_a_near_grain,
+}
 
 // A part of the axis that's kept. The values from low to high are drawn from start to end.
 pub type Stretch {
@@ -34,6 +41,20 @@ pub spec fn fill_axis(stretches: [Stretch], length: F64) -> Bool {
     and stretches[stretches.size - 1].end == length
 }
 
+// Whether each stretch's data is the part of the extent between two of the cuts.
+pub spec fn lie_between(stretches: [Stretch], extent: Interval, cuts: [Interval]) -> Bool {
+  every at, stretch in stretches {
+    identical(stretch.occupied.low, kept_low(extent, cuts, at))
+      and identical(stretch.occupied.high, kept_high(extent, cuts, at))
+  }
+}
+
+// The total width of the first so many stretches, without their margins.
+pub spec fn data_width(stretches: [Stretch], count: Int) -> F64 {
+  last = stretches.get(count - 1) else return 0.0
+  min(data_width(stretches, count - 1) + (last.occupied.high - last.occupied.low), F64.max_value())
+}
+
 // Returns one stretch more than there are cuts.
 pub fn lay_out(
   extent: Interval,
@@ -42,7 +63,10 @@ pub fn lay_out(
   spacing: Spacing,
 ) -> List<Stretch> {
   proved require are_in_order(cuts, extent)
-  require spacing.fits(cuts.size)
+  proved require spacing.fits(cuts.size)
+  proved require identical(scale.width, width_of_first(extent, cuts, cuts.size + 1))
+  proved require identical(scale.room, spacing.distance(spacing.room_after(cuts.size)))
+  proved require if is_ordinary_length(spacing.length) { spacing.is_ordinary() }
 
   claim result.size == cuts.size + 1 and fill_axis(result, spacing.length)
   claim result[0].low == extent.low and result[cuts.size].high == extent.high
@@ -52,10 +76,15 @@ pub fn lay_out(
 
   claim every at in 1..result.size { spacing.has_marker(result[at - 1].end, result[at].start) }
 
+  claim every stretch in result { is_to_scale(stretch, scale, spacing.length) }
+  claim lie_between(result, extent, cuts)
+
   // A single value has no scale to fill the axis with, so it goes in the middle.
   if extent.low == extent.high {
     middle = Interval { low: spacing.length / 2.0, high: spacing.length / 2.0 }
     Interval { low, high } = extent
+    prove cuts.size == 0
+    prove scale.width == 0.0 by { unfold width_of_first(extent, cuts, 1) 2 }
     return [Stretch { low, high, start: 0.0, end: spacing.length, occupied: extent, drawn: middle }]
   }
 
@@ -77,6 +106,12 @@ pub fn lay_out(
     invariant every i in 0..at { cuts[i].low <= stretches[i].high }
     invariant every i in 1..at { stretches[i].low <= cuts[i - 1].high }
     invariant extent.low <= low <= occupied_low <= extent.high and 0.0 <= width <= F64.max_value()
+    invariant identical(occupied_low, kept_low(extent, cuts, at))
+    invariant lie_between(stretches, extent, cuts)
+    invariant identical(width, width_of_first(extent, cuts, at))
+    invariant every laid in stretches { is_to_scale(laid, scale, spacing.length) }
+    invariant low == occupied_low
+      or (low == occupied_low - margin and drawn_low == start + spacing.margin)
     invariant 0 <= start <= drawn_low
     invariant every i in 1..at { spacing.has_marker(stretches[i - 1].end, stretches[i].start) }
     invariant if at > 0 {
@@ -89,20 +124,16 @@ pub fn lay_out(
     occupied = Interval { low: occupied_low, high: cut.low }
     spec width_before = width
     width = add_widths(width, occupied.width())
-    proof keeps_order(scale, width_before, width)
-    proof rounding_keeps_order(
-      spacing,
-      scale.distance_of(width_before),
-      scale.distance_of(width),
-      room,
-    )
+    proof gaps.widths_only_grow(extent, cuts, at + 1, cuts.size + 1)
+    proof more_width_uses_more_room(spacing, scale, width_before, width, room)
     drawn_high = room_used(spacing, scale, width, room) + at * spacing.break_cost()
     end = drawn_high + spacing.margin
     proof distances_keep_order(spacing, start, end)
     proof leaves_a_marker(spacing, end)
-    stretches.push(
-      Stretch.new(low, hidden.low, occupied, Place { start, drawn_low, drawn_high, end }, spacing)
-    )
+    place = Place { start, drawn_low, drawn_high, end }
+    stretch = Stretch.new(low, hidden.low, occupied, place, spacing)
+    proof is_laid_to_scale(stretch, place, spacing, scale, width_before, at, cuts.size)
+    stretches.push(stretch)
 
     low = hidden.high
     occupied_low = cut.high
@@ -112,7 +143,9 @@ pub fn lay_out(
 
   occupied = Interval { low: occupied_low, high: extent.high }
   place = Place { start, drawn_low, drawn_high: spacing.total, end: spacing.total }
-  stretches.push(Stretch.new(low, extent.high, occupied, place, spacing))
+  stretch = Stretch.new(low, extent.high, occupied, place, spacing)
+  proof is_laid_to_scale(stretch, place, spacing, scale, width, cuts.size, cuts.size)
+  stretches.push(stretch)
   stretches
 }
 
@@ -193,35 +226,4 @@ fn follow(number: F64, source: Interval, target: Interval, limits: Interval, sca
 // Holds a number that rounding may have moved within the limits that it would otherwise keep to.
 pub fn confine(number: F64, low: F64, high: F64) -> F64 {
   if number > high { high } else if number > low { number } else { low }
-}
-
-proof fn follows_in_order(
-  a: F64,
-  b: F64,
-  source: Interval,
-  target: Interval,
-  limits: Interval,
-  scale: Scale,
-) {
-  require a <= b, limits.low <= target.low, target.high <= limits.high
-
-  claim follow(a, source, target, limits, scale) <= follow(b, source, target, limits, scale)
-
-  if b < source.low {
-    keeps_order(scale, source.low - b, source.low - a)
-  } else if source.high <= a {
-    keeps_order(scale, a - source.high, b - source.high)
-  } else if source.low <= a {
-    keeps_order(scale, a - source.low, b - source.low)
-  }
-}
-
-pub proof fn maps_in_order(stretch: Stretch, a: F64, b: F64, scale: Scale) {
-  require a <= b
-
-  claim position_in(stretch, a, scale) <= position_in(stretch, b, scale)
-  claim value_in(stretch, a, scale) <= value_in(stretch, b, scale)
-
-  follows_in_order(a, b, stretch.occupied, stretch.drawn, stretch.positions(), scale)
-  follows_in_order(a, b, stretch.drawn, stretch.occupied, stretch.values(), scale.inverse())
 }

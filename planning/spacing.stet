@@ -5,6 +5,8 @@
 
 part proofs/spacing
 
+import ./proofs/products { errors_add_up, is_ordinary_length }
+
 pub type Grains = Int where 0 <= it <= 1 << 53
 
 // A marker or a margin that's longer than the axis is counted as the whole of it. No break fits
@@ -79,9 +81,6 @@ pub fn Spacing.room_after(self, breaks: Size) -> Grains {
 
   @total - breaks * @break_cost()
 }
-
-// The prover can only bound rounding errors for numbers that have a range.
-pub spec fn is_ordinary_length(length: F64) -> Bool { 1e-9 <= length <= 1e9 }
 
 pub spec fn Spacing.is_ordinary(self) -> Bool { is_ordinary_length(@length) and @total >= 1 << 52 }
 

@@ -42,3 +42,47 @@ pub proof fn leaves_a_marker(spacing: Spacing, start: Int) {
   distances_keep_order(spacing, start, start + spacing.marker)
   if spacing.is_ordinary() { distances_add_up(spacing, start, spacing.marker) }
 }
+
+pub proof fn is_no_less_than_a_grain(spacing: Spacing, grains: Grains) {
+  require spacing.is_ordinary(), grains > 0
+
+  claim spacing.distance(grains) >= 1e-26
+
+  prove spacing.grain() >= spacing.length * 1e-16
+}
+
+pub proof fn rounds_to_a_near_grain(spacing: Spacing, distance: F64, limit: Grains) {
+  require spacing.is_ordinary(), limit <= spacing.total
+  require 0.0 <= distance <= spacing.distance(limit) + spacing.length * 5e-16
+
+  claim spacing.distance(spacing.round(distance, limit)).is_near(distance, spacing.length * 8e-15)
+
+  spec rounded = spacing.round(distance, limit)
+  prove spacing.length * 1e-16 <= spacing.grain() <= spacing.length * 3e-16
+  is_a_product(spacing, limit)
+  is_a_product(spacing, rounded)
+  rounds_a_quotient(spacing.length, spacing.grain(), distance, limit)
+  errors_add_up(
+    spacing.length,
+    spacing.distance(rounded),
+    F64(rounded) * spacing.grain(),
+    distance,
+    spacing.length * 3e-16,
+    spacing.length * 4e-15,
+  )
+}
+
+proof fn is_a_product(spacing: Spacing, grains: Grains) {
+  require spacing.is_ordinary(), grains <= spacing.total
+
+  claim spacing.distance(grains).is_near(F64(grains) * spacing.grain(), spacing.length * 3e-16)
+}
+
+proof fn rounds_a_quotient(length: F64, grain: F64, distance: F64, limit: Grains) {
+  require is_ordinary_length(length), length * 1e-16 <= grain <= length * 3e-16
+  require 0.0 <= distance <= F64(limit) * grain + length * 1e-15
+
+  spec halves = (distance / grain * 2.0).to_int_clamped(0, 2 * limit)
+
+  claim (F64((halves + 1) / 2) * grain).is_near(distance, length * 4e-15)
+}
