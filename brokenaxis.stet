@@ -108,6 +108,8 @@ pub fn Axis.new(
     }
   }
 
+  claim if succeeds and result.is_ordinary() { result.each_break_gains(options) }
+
   // Each marker has the size that was asked for. At any size, it's only rounded up, and by no more
   // than the step between floats at the end of the axis.
   claim if succeeds and is_ordinary_length(options.length) { result.has_markers_of(options.marker) }
@@ -144,9 +146,12 @@ fn plan(survey: Survey, options: Options) -> Axis {
 
   claim if is_ordinary_length(options.length) { result.has_markers_of(options.marker) }
 
+  claim if result.is_ordinary() { result.each_break_gains(options) }
+
   Options { length, max_breaks, min_gain, marker, margin } = options
   spacing = Spacing.new(length, marker, margin)
-  cuts = choice.choose(survey, Budget { spacing, max_breaks, min_gain })
+  budget = Budget { spacing, max_breaks, min_gain }
+  cuts = choice.choose(survey, budget)
   shared = Scale {
     width: choice.kept_width(survey.extent, cuts),
     room: spacing.distance(spacing.room_after(cuts.size)),
@@ -154,7 +159,21 @@ fn plan(survey: Survey, options: Options) -> Axis {
 
   stretches = layout.lay_out(survey.extent, cuts, shared, spacing)
   proof layout.have_the_kept_width(stretches, survey.extent, cuts, stretches.size)
-  Axis { length, stretches, shared }
+  axis = Axis { length, stretches, shared }
+  prove every at in 1..axis.stretches.size {
+    gap = layout.gap_between(axis.stretches[at - 1], axis.stretches[at])
+    if axis.is_ordinary() and gap <= 1e21 {
+      axis.gain_of(gap, options) >= min_gain - axis.tolerance()
+    }
+  } by {
+    spec gap = cuts[at - 1].width()
+    prove identical(gap, layout.gap_between(axis.stretches[at - 1], axis.stretches[at]))
+    if axis.is_ordinary() and gap <= 1e21 {
+      choice.gains_what_was_asked(budget, shared, gap, cuts.size, marker, margin)
+    }
+  }
+
+  axis
 }
 
 fn Options.check(self) fails Problem {

@@ -69,3 +69,17 @@ pub spec fn Axis.has_markers_of(self, size: F64) -> Bool {
     (@stretches[at].start - @stretches[at - 1].end).is_near(size, @tolerance())
   }
 }
+
+// The length that a break's gap would have if that one break weren't made, less what it costs.
+pub spec fn Axis.gain_of(self, gap: F64, options: Options) -> F64 {
+  cost = options.marker + 2.0 * options.margin
+  room = @kept_width() * @scale()
+  gap / (@kept_width() + gap) * (room + cost) - cost
+}
+
+pub spec fn Axis.each_break_gains(self, options: Options) -> Bool {
+  every at in 1..@stretches.size {
+    gap = layout.gap_between(@stretches[at - 1], @stretches[at])
+    if gap <= 1e21 { @gain_of(gap, options) >= options.min_gain - @tolerance() }
+  }
+}

@@ -1,7 +1,11 @@
 // Decides which gaps to cut out.
+
+part proofs/choice
+
 import ./gaps { Interval, Survey, add_widths, are_in_order, width_of_first }
+import ./proofs/products { is_ordinary_length }
 import ./scale { Scale }
-import ./spacing { Spacing }
+import ./spacing { Spacing, distances_add_up, is_no_less_than_a_grain }
 
 pub data Budget { spacing: Spacing, max_breaks: Size, min_gain: F64 }
 
@@ -17,20 +21,58 @@ pub fn choose(survey: Survey, budget: Budget) -> List<Interval> {
   claim result.size <= budget.max_breaks and budget.spacing.fits(result.size)
   claim every cut in result { survey.gaps.has(cut) }
   claim are_in_order(result, survey.extent)
+  claim every cut in result {
+    budget.is_met_by(
+      cut.width(),
+      width_of_first(survey.extent, result, result.size + 1),
+      result.size,
+    )
+  }
 
   // The sort is stable, so the lower of two equal gaps comes first.
   var cuts = survey.gaps.sorted_by(gap => -gap.width())
   cuts.truncate(budget.max_breaks)
-  var kept = kept_width(survey.extent, cuts.sorted_by(cut => cut.low))
-  while cuts.last() is some(narrowest) {
+  spec widest = cuts
+  loop {
+    invariant cuts.size <= widest.size and identical(cuts, widest[..cuts.size])
     decreases cuts.size
 
-    if budget.is_worth_cutting(narrowest.width(), kept, cuts.size) { break }
-    kept = add_widths(kept, narrowest.width())
-    _ = cuts.pop()
+    in_order = cuts.sorted_by(cut => cut.low)
+    prove are_in_order(in_order, survey.extent)
+    kept = kept_width(survey.extent, in_order)
+    count = budget.count_worth_cutting(cuts, kept)
+    if count == cuts.size {
+      prove every cut in cuts { cuts[count - 1].width() <= cut.width() }
+      prove every cut in in_order { budget.is_met_by(cut.width(), kept, count) } by {
+        a_wider_gap_gains_as_much(budget, cuts[count - 1].width(), cut.width(), kept, count)
+      }
+
+      return in_order
+    }
+
+    // The width that's left was added up in another order, and so rounded differently. It's checked
+    // again on the width that the axis will really have.
+    cuts.truncate(count)
+  }
+}
+
+// Puts back gaps, which go from widest to narrowest, until one is worth its cut. Returns how many
+// are left.
+fn Budget.count_worth_cutting(self, cuts: [Interval], kept_by_all: F64) -> Size {
+  claim result <= cuts.size
+  claim if 0 < result == cuts.size {
+    @is_worth_cutting(cuts[result - 1].width(), kept_by_all, result)
   }
 
-  cuts.sorted_by(cut => cut.low)
+  var kept = kept_by_all
+  for at, narrowest in reverse cuts {
+    invariant if at == cuts.size { identical(kept, kept_by_all) }
+
+    if @is_worth_cutting(narrowest.width(), kept, at + 1) { return at + 1 }
+    kept = add_widths(kept, narrowest.width())
+  }
+
+  0
 }
 
 // Whether a gap gains enough as one of so many breaks, which leave a width of `kept` between them.

@@ -49,6 +49,11 @@ pub spec fn lie_between(stretches: [Stretch], extent: Interval, cuts: [Interval]
   }
 }
 
+// The width of the whole gap between two stretches, with its margins.
+pub spec fn gap_between(below: Stretch, above: Stretch) -> F64 {
+  above.occupied.low - below.occupied.high
+}
+
 // The total width of the first so many stretches, without their margins.
 pub spec fn data_width(stretches: [Stretch], count: Int) -> F64 {
   last = stretches.get(count - 1) else return 0.0
