@@ -42,12 +42,40 @@ pub fn Axis.split_bar(self, from: F64, to: F64) -> List<BarPiece> fails Problem 
     }
   }
 
+  // An end that the axis shows is a tip, just where position_of puts it.
+  claim if succeeds and @position_of(from) is some(position) {
+    result.size > 0 and result[0].from == BarEnd { value: from, position, edge: :tip }
+  }
+
+  claim if succeeds and @position_of(to) is some(position) {
+    result.size > 0 and result[result.size - 1].to == BarEnd { value: to, position, edge: :tip }
+  }
+
+  // Each piece is cut at one edge of a marker, and the next goes on from its other edge.
+  claim if succeeds {
+    every at in 1..result.size {
+      if from < to {
+        @is_cut_between(result[at - 1].to, result[at].from)
+      } else {
+        @is_cut_between(result[at].from, result[at - 1].to)
+      }
+    }
+  }
+
+  claim if succeeds and @shows_all(low, high) { result.size == 1 }
+
   if not (from.is_finite() and to.is_finite()) { fail :bad_end }
 
   first = @stretches.partition_point(stretch => stretch.high < min(from, to))
   past_last = @stretches.partition_point(stretch => stretch.low <= max(from, to))
   var pieces = List<BarPiece>()
   for at in first..past_last {
+    invariant pieces.size == at - first
+    invariant every i, piece in pieces {
+      identical(piece.from, @end_toward(from, first + i))
+        and identical(piece.to, @end_toward(to, first + i))
+    }
+
     pieces.push(BarPiece { from: @end_toward(from, at), to: @end_toward(to, at) })
   }
 
@@ -79,3 +107,10 @@ pub spec fn nearest_in(stretch: Stretch, value: F64) -> F64 {
 }
 
 pub spec fn Axis.is_kept_between(self, a: F64, b: F64) -> Bool { @is_kept(min(a, b), max(a, b)) }
+
+// Whether two ends are on the two sides of one marker, and say so.
+pub spec fn Axis.is_cut_between(self, below: BarEnd, above: BarEnd) -> Bool {
+  below.edge is :cut and above.edge is :cut and any at in 1..@stretches.size {
+    below.position == @stretches[at - 1].end and above.position == @stretches[at].start
+  }
+}
