@@ -62,7 +62,9 @@ pub fn Axis.split_bar(self, from: F64, to: F64) -> List<BarPiece> fails Problem 
     }
   }
 
-  claim if succeeds and @shows_all(low, high) { result.size == 1 }
+  claim if succeeds and @shows_all(low, high) {
+    result.size == 1 and result[0].from.edge is :tip and result[0].to.edge is :tip
+  }
 
   if not (from.is_finite() and to.is_finite()) { fail :bad_end }
 

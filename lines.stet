@@ -15,12 +15,35 @@ pub data LinePiece { from: LineEnd, to: LineEnd }
 // them have the same slope. For an axis that shouldn't be broken, set its max_breaks to 0.
 pub fn split_line(x_axis: Axis, y_axis: Axis, from: Point, to: Point) -> List<LinePiece>
     fails Problem {
+  claim succeeds == (can_measure(from.x, to.x) and can_measure(from.y, to.y))
+  claim if fails problem {
+    problem == if from.is_finite() and to.is_finite() { :too_far_apart } else { :bad_end }
+  }
+
   // No piece is drawn through a marker of either axis.
   claim if succeeds {
     every piece in result {
       x_axis.is_kept_between(piece.from.x, piece.to.x)
         and y_axis.is_kept_between(piece.from.y, piece.to.y)
     }
+  }
+
+  // An end that both axes show is a tip, just where position_of puts it.
+  claim if succeeds and tip_at(x_axis, y_axis, from) is some(tip) {
+    result.size > 0 and result[0].from == tip
+  }
+
+  claim if succeeds and tip_at(x_axis, y_axis, to) is some(tip) {
+    result.size > 0 and result[result.size - 1].to == tip
+  }
+
+  // If one axis shows all of the line, then along the other it has just the pieces of a bar.
+  claim if succeeds and y_axis.shows_all(min(from.y, to.y), max(from.y, to.y)) {
+    goes_across_like(result, x_axis.split_bar(from.x, to.x))
+  }
+
+  claim if succeeds and x_axis.shows_all(min(from.x, to.x), max(from.x, to.x)) {
+    goes_up_like(result, y_axis.split_bar(from.y, to.y))
   }
 
   if not (from.is_finite() and to.is_finite()) { fail :bad_end }
@@ -30,20 +53,75 @@ pub fn split_line(x_axis: Axis, y_axis: Axis, from: Point, to: Point) -> List<Li
 
   // The line is cut into columns by the x axis, and then each column by the y axis.
   var pieces = List<LinePiece>()
-  for column in x_axis.split_bar(from.x, to.x) {
+  columns = x_axis.split_bar(from.x, to.x)
+  for at, column in columns {
+    invariant every piece in pieces {
+      x_axis.is_kept_between(piece.from.x, piece.to.x)
+        and y_axis.is_kept_between(piece.from.y, piece.to.y)
+    }
+
+    invariant if at == 0 { pieces.size == 0 }
+    invariant if at > 0 and tip_at(x_axis, y_axis, from) is some(tip) {
+      pieces.size > 0 and pieces[0].from == tip
+    }
+
+    invariant if 0 < at == columns.size and tip_at(x_axis, y_axis, to) is some(tip) {
+      pieces.size > 0 and pieces[pieces.size - 1].to == tip
+    }
+
+    invariant if y_axis.shows_all(min(from.y, to.y), max(from.y, to.y)) {
+      goes_across_like(pieces, columns[..at])
+    }
+
+    invariant if at > 0 and x_axis.shows_all(min(from.x, to.x), max(from.x, to.x)) {
+      goes_up_like(pieces, y_axis.split_bar(from.y, to.y))
+    }
+
     enters = if column.from.edge is :tip { from.y } else { y_on_line(from, to, column.from.value) }
     leaves = if column.to.edge is :tip { to.y } else { y_on_line(from, to, column.to.value) }
     proof can_measure_within(from.y, to.y, enters, leaves)
     proof can_measure_within(0.0, x_axis.length, column.from.position, column.to.position)
-    for row in y_axis.split_bar(enters, leaves) {
-      pieces.push(LinePiece {
-        from: line_end(column.from, row.from, column, enters, leaves),
-        to: line_end(column.to, row.to, column, enters, leaves),
-      })
-    }
+    add_column(edit pieces, column, y_axis.split_bar(enters, leaves), enters, leaves)
   }
 
   pieces
+}
+
+// Adds a piece for each row of a column that the line enters and leaves at two y values.
+fn add_column(
+  edit pieces: List<LinePiece>,
+  column: BarPiece,
+  rows: [BarPiece],
+  enters: F64,
+  leaves: F64,
+) {
+  proved require can_measure(enters, leaves), can_measure(column.from.position, column.to.position)
+  spec before = old pieces.size
+
+  claim pieces.size == before + rows.size and identical(pieces[..before], old pieces)
+  claim every at, row in rows {
+    is_in(pieces[before + at].from, column.from, row.from, column)
+      and is_in(pieces[before + at].to, column.to, row.to, column)
+  }
+
+  for row in rows {
+    pieces.push(LinePiece {
+      from: line_end(column.from, row.from, column, enters, leaves),
+      to: line_end(column.to, row.to, column, enters, leaves),
+    })
+  }
+}
+
+spec fn is_in(end: LineEnd, x: BarEnd, y: BarEnd, column: BarPiece) -> Bool {
+  identical(end.y, y.position)
+    and if y.edge is :tip {
+      identical(end.x, x.position) and end.edge == x.edge
+    } else {
+      min(column.from.position, column.to.position)
+          <= end.x
+          <= max(column.from.position, column.to.position)
+        and end.edge == y.edge
+    }
 }
 
 fn Point.is_finite(self) -> Bool { @x.is_finite() and @y.is_finite() }
@@ -99,4 +177,23 @@ fn interpolate(at: F64, from: F64, to: F64, first: F64, last: F64) -> F64 {
   }
 
   layout.confine(answer, min(first, last), max(first, last))
+}
+
+// The end of a line at a point, if both axes show it.
+pub spec fn tip_at(x_axis: Axis, y_axis: Axis, point: Point) -> LineEnd? {
+  LineEnd { x: try x_axis.position_of(point.x), y: try y_axis.position_of(point.y), edge: :tip }
+}
+
+pub spec fn goes_across_like(line: [LinePiece], bar: [BarPiece]) -> Bool {
+  line.size == bar.size and every at, piece in line {
+    (piece.from.x, piece.from.edge) == (bar[at].from.position, bar[at].from.edge)
+      and (piece.to.x, piece.to.edge) == (bar[at].to.position, bar[at].to.edge)
+  }
+}
+
+pub spec fn goes_up_like(line: [LinePiece], bar: [BarPiece]) -> Bool {
+  line.size == bar.size and every at, piece in line {
+    (piece.from.y, piece.from.edge) == (bar[at].from.position, bar[at].from.edge)
+      and (piece.to.y, piece.to.edge) == (bar[at].to.position, bar[at].to.edge)
+  }
 }

@@ -78,14 +78,19 @@ fn pick(chart: Chart, index: Tenths, number: Number?) -> F64 {
   number?.value() else values[index % values.size]
 }
 
+fn line_among(across: Chart, up: Chart, picks: [(Tenths, Number?); 4]) -> (Point, Point) {
+  from = point(pick(across, picks[0].0, picks[0].1), pick(up, picks[1].0, picks[1].1))
+  to = point(pick(across, picks[2].0, picks[2].1), pick(up, picks[3].0, picks[3].1))
+  (from, to)
+}
+
 test "a line's pieces are the parts of it that both axes show" (
   across: Chart,
   up: Chart,
   picks: [(Tenths, Number?); 4],
 ) {
   (x_axis, y_axis) = (across.axis(), up.axis())
-  from = point(pick(across, picks[0].0, picks[0].1), pick(up, picks[1].0, picks[1].1))
-  to = point(pick(across, picks[2].0, picks[2].1), pick(up, picks[3].0, picks[3].1))
+  (from, to) = line_among(across, up, picks)
   pieces = split_line(x_axis, y_axis, from, to)
 
   // Its own ends are its tips, if they're shown.
@@ -116,6 +121,35 @@ test "a line's pieces are the parts of it that both axes show" (
     y = y_axis.position_of(from.y + along * (to.y - from.y)) else continue
     expect pieces.any(part => distance_to(part, x, y) < 1e-3)
   }
+}
+
+test "each piece is on the line, and is only clipped at the end of an axis" (
+  across: Chart,
+  up: Chart,
+  picks: [(Tenths, Number?); 4],
+) {
+  (x_axis, y_axis) = (across.axis(), up.axis())
+  (from, to) = line_among(across, up, picks)
+  if x_axis.low() == x_axis.high() or y_axis.low() == y_axis.high() { return }
+
+  // This is the whole line at the axes' scales, as if they had no breaks.
+  (x_scale, y_scale) = (x_axis.scale(), y_axis.scale())
+  whole = piece((from.x * x_scale, from.y * y_scale, :tip), (to.x * x_scale, to.y * y_scale, :tip))
+  for end in split_line(x_axis, y_axis, from, to).flat_map(part => [part.from, part.to]) {
+    x = x_axis.value_at(end.x) else panic("in a marker")
+    y = y_axis.value_at(end.y) else panic("in a marker")
+    expect distance_to(whole, x * x_scale, y * y_scale) < 1e-3
+    is_at_an_end = [0.0, x_axis.length].has(end.x) or [0.0, y_axis.length].has(end.y)
+    expect end.edge is not :clipped or is_at_an_end
+  }
+}
+
+test "a line that's hidden at both ends shows where it crosses a corner" {
+  axis = outlier_axis()
+  expect split_line(axis, axis, point(-10.0, 20.0), point(50.0, 80.0))
+    == [piece((0.0, 60.0, :clipped), (24.0, 84.0, :cut))]
+  expect split_line(axis, axis, point(0.0, 80.0), point(80.0, 0.0))
+    == [piece((76.0, 84.0, :cut), (84.0, 76.0, :cut))]
 }
 
 fn touches_marker(axis: Axis, position: F64) -> Bool {
