@@ -26,3 +26,9 @@ test "sizes are rounded up, to at least a grain and at most the axis" {
   odd = Spacing.new(1e300, 5e-324, F64.max_value())
   expect odd.marker == 1 and odd.margin == odd.total
 }
+
+test "a distance is rounded to the nearest grain, up to the limit" {
+  spacing = Spacing.new(400.0, 8.0, 8.0)
+  grains = [0.0, 2.4, 2.5, 9.0].map(count => spacing.round(count * spacing.grain(), 5))
+  expect grains == [0, 2, 3, 5]
+}

@@ -1,5 +1,5 @@
 // Plans an axis for a million timestamps with 9,999 idle nights, and maps everything across it.
-import brokenaxis { Axis, Options, Point, split_line }
+import brokenaxis { Axis, Options, Point, Range, split_line }
 import random
 
 const days = 10_000
@@ -48,4 +48,13 @@ fn main() {
 
   insist(pieces == times.size - 1 + breaks.size, "each night splits one segment")
   Log.line("done in {Clock.monotonic() - started}")
+
+  cut_between_ranges()
+}
+
+// Only max_breaks limits the breaks, however many there are.
+fn cut_between_ranges() {
+  ranges = List.filled_by(500_000, at => Range { from: F64(at) * 1e6, to: F64(at) * 1e6 + 1.0 })
+  options = Options { length: 1e8, max_breaks: ranges.size, min_gain: 1000.0 }
+  insist(Axis.new([], options, ranges).breaks().size == ranges.size - 1, "each gap is cut")
 }

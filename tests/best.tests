@@ -125,11 +125,13 @@ test "for each min_gain, an axis has the allowed breaks that draw the data large
 
 // Multiplying by a power of two rounds nothing.
 table Unit | exponent: Int {
-  tiny     | -1000
+  tiniest  | -1000
+  tiny     | -600
   small    | -40
   one      | 0
   large    | 40
-  huge     | 1000
+  huge     | 600
+  hugest   | 1000
 }
 
 test "so does an axis of tiny or huge numbers" (world: World, values: Unit, lengths: Unit) {
@@ -142,6 +144,30 @@ test "so does an axis of tiny or huge numbers" (world: World, values: Unit, leng
     min_parts = whole_gain * parts + 1
     axis = world.axis(F64(min_parts) / F64(parts), value_unit, length_unit)
     expect_cuts(axis, best_of(plans, world.break_cost(), min_parts), value_unit)
+  }
+}
+
+// The shared scale is only proved at ordinary sizes, so the others are compared with one of those.
+test "tiny or huge numbers are drawn where ordinary ones are, and lead back" (
+  world: World,
+  values: Unit,
+  lengths: Unit,
+) {
+  (value_unit, length_unit) = (F64(1).ldexp(values.exponent), F64(1).ldexp(lengths.exponent))
+  ordinary = world.axis(1.0 / F64(parts))
+  extreme = world.axis(1.0 / F64(parts), value_unit, length_unit)
+  for span in world.occupied() {
+    for value in [F64(span.low), F64(span.low + span.high) / 2.0, F64(span.high)] {
+      position = extreme.position_of(value * value_unit) else panic("hidden")
+      expect (position / length_unit).is_near(
+        ordinary.position_of(value) else panic("hidden"),
+        1e-12,
+      )
+      expect ((extreme.value_at(position) else panic("in a marker")) / value_unit).is_near(
+        value,
+        1e-12,
+      )
+    }
   }
 }
 

@@ -63,6 +63,16 @@ test "a line down from a huge outlier still reaches the small value" {
   ]
 }
 
+test "a line to or from a huge outlier is cut at the right height near its other end" {
+  x_axis =
+    Axis.new([0.0, 4.0, 1e30], Options { length: 400.0, max_breaks: 1, min_gain: 0.0, margin: 0.0 })
+  (near, far) = (point(0.0, 0.0), point(1e30, 1e30))
+  expect split_line(x_axis, plain_axis(), near, far)
+    == [piece((0.0, 0.0, :tip), (392.0, 4.0, :cut))]
+  expect split_line(x_axis, plain_axis(), far, near)
+    == [piece((392.0, 4.0, :cut), (0.0, 0.0, :tip))]
+}
+
 test "a line that can't be measured is refused" {
   axis = plain_axis()
   bad = each(point(F64.nan(), 0.0), point(0.0, F64.infinity()))
