@@ -15,7 +15,7 @@ import ./planning/gaps { Interval, Survey, are_in_order }
 import ./planning/layout
 import ./planning/proofs/products { is_ordinary_length }
 import ./planning/scale { Scale }
-import ./planning/spacing { Spacing }
+import ./planning/spacing { Spacing, is_the_marker_asked_for }
 
 // All of these but max_breaks are distances along the axis.
 pub data Options {
@@ -70,6 +70,7 @@ Problem is Shown {
 
 pub type Axis { pub readonly length: F64, pub readonly stretches: List<Stretch>, shared: Scale }
   claim layout.fill_axis(@stretches, @length)
+  // These are what `stretches_share_one_scale` in laws.stet rests on.
   claim identical(@shared.width, layout.data_width(@stretches, @stretches.size))
   claim every stretch in @stretches { layout.is_to_scale(stretch, @shared, @length) }
 
@@ -108,6 +109,7 @@ pub fn Axis.new(
     }
   }
 
+  // Each break gains the room that was asked for, to within rounding.
   claim if succeeds and result.is_ordinary() { result.each_break_gains(options) }
 
   // Each marker has the size that was asked for. At any size, it's only rounded up, and by no more
@@ -115,9 +117,8 @@ pub fn Axis.new(
   claim if succeeds and is_ordinary_length(options.length) { result.has_markers_of(options.marker) }
   tested claim if succeeds {
     every cut in result.breaks() {
-      0.0
-        <= (cut.end - cut.start) - options.marker
-        <= options.length - options.length.nextafter(0.0)
+      excess = (cut.end - cut.start) - options.marker
+      0.0 <= excess <= options.length - options.length.nextafter(0.0)
     }
   }
 
@@ -145,7 +146,6 @@ fn plan(survey: Survey, options: Options) -> Axis {
   }
 
   claim if is_ordinary_length(options.length) { result.has_markers_of(options.marker) }
-
   claim if result.is_ordinary() { result.each_break_gains(options) }
 
   Options { length, max_breaks, min_gain, marker, margin } = options
@@ -160,6 +160,18 @@ fn plan(survey: Survey, options: Options) -> Axis {
   stretches = layout.lay_out(survey.extent, cuts, shared, spacing)
   proof layout.have_the_kept_width(stretches, survey.extent, cuts, stretches.size)
   axis = Axis { length, stretches, shared }
+
+  // Each marker is about as long as its grains, and those are about what was asked for.
+  prove if is_ordinary_length(length) { axis.has_markers_of(marker) } by {
+    prove every at in 1..axis.stretches.size {
+      (axis.stretches[at].start - axis.stretches[at - 1].end).is_near(marker, length * 1e-12)
+    } by {
+      prove spacing.marker < spacing.total
+      is_the_marker_asked_for(spacing, axis.stretches[at - 1].end, axis.stretches[at].start, marker)
+    }
+  }
+
+  // The gap at each break is one that was chosen.
   prove every at in 1..axis.stretches.size {
     gap = layout.gap_between(axis.stretches[at - 1], axis.stretches[at])
     if axis.is_ordinary() and gap <= 1e21 {

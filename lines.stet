@@ -112,6 +112,7 @@ fn add_column(
   }
 }
 
+// Whether a piece ends at the height of y, and at x unless the y axis stops it sooner.
 spec fn is_in(end: LineEnd, x: BarEnd, y: BarEnd, column: BarPiece) -> Bool {
   identical(end.y, y.position)
     and if y.edge is :tip {
@@ -132,6 +133,7 @@ fn y_on_line(from: Point, to: Point, x: F64) -> F64 {
   interpolate(x, from.x, to.x, from.y, to.y)
 }
 
+// This equals (a - b).abs(), in a form whose order the prover can follow.
 fn difference(a: F64, b: F64) -> F64 { max(a, b) - min(a, b) }
 
 pub spec fn can_measure(a: F64, b: F64) -> Bool {
@@ -184,6 +186,7 @@ pub spec fn tip_at(x_axis: Axis, y_axis: Axis, point: Point) -> LineEnd? {
   LineEnd { x: try x_axis.position_of(point.x), y: try y_axis.position_of(point.y), edge: :tip }
 }
 
+// Whether a line has the same pieces as a bar along the x axis, or below, along the y axis.
 pub spec fn goes_across_like(line: [LinePiece], bar: [BarPiece]) -> Bool {
   line.size == bar.size and every at, piece in line {
     (piece.from.x, piece.from.edge) == (bar[at].from.position, bar[at].from.edge)

@@ -1,5 +1,5 @@
 // The terms that the claims of Axis.new use. They're written apart from the code that they judge,
-// and share none of its helpers.
+// so that one slip can't change both.
 
 part of brokenaxis
 

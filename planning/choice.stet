@@ -43,10 +43,7 @@ pub fn choose(survey: Survey, budget: Budget) -> List<Interval> {
     count = budget.count_worth_cutting(cuts, kept)
     if count == cuts.size {
       prove every cut in cuts { cuts[count - 1].width() <= cut.width() }
-      prove every cut in in_order { budget.is_met_by(cut.width(), kept, count) } by {
-        a_wider_gap_gains_as_much(budget, cuts[count - 1].width(), cut.width(), kept, count)
-      }
-
+      proof each_gains_as_much(budget, cuts, in_order, kept)
       return in_order
     }
 

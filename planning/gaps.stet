@@ -86,6 +86,7 @@ pub fn survey(occupied: [Interval]) -> Survey? {
   lowest = (try sorted.first()).low
   var gaps = List<Interval>(), reach = lowest
   for at, interval in sorted {
+    // The gaps so far are in order, below all that has been reached.
     invariant lowest <= reach and are_in_order(gaps, Interval { low: lowest, high: reach })
     invariant every passed in sorted[..at] { passed.high <= reach }
     invariant if at == 0 {

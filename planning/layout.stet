@@ -80,7 +80,6 @@ pub fn lay_out(
   }
 
   claim every at in 1..result.size { spacing.has_marker(result[at - 1].end, result[at].start) }
-
   claim every stretch in result { is_to_scale(stretch, scale, spacing.length) }
   claim lie_between(result, extent, cuts)
 
@@ -93,37 +92,41 @@ pub fn lay_out(
     return [Stretch { low, high, start: 0.0, end: spacing.length, occupied: extent, drawn: middle }]
   }
 
+  // Positions are counted in grains, until each stretch is made.
   room = spacing.room_after(cuts.size)
   margin = scale.difference_of(spacing.distance(spacing.margin))
   var stretches = List<Stretch>()
   var low = extent.low, occupied_low = extent.low, width = 0.0, start = 0, drawn_low = 0
   for at, cut in cuts {
+    // The stretches so far are in order, and the next one begins after them.
     invariant stretches.size == at and are_apart(stretches)
     invariant every laid in stretches { laid.high < low and laid.end <= spacing.distance(start) }
     invariant if at == 0 {
-      low == extent.low and occupied_low == extent.low and start == 0
+      low == extent.low and start == 0
     } else {
-      stretches[0].low == extent.low
-        and stretches[0].start == 0.0
-        and occupied_low == cuts[at - 1].high
+      stretches[0].low == extent.low and stretches[0].start == 0.0
     }
 
+    // They keep all that's between the cuts.
+    invariant lie_between(stretches, extent, cuts)
+    invariant identical(occupied_low, kept_low(extent, cuts, at))
     invariant every i in 0..at { cuts[i].low <= stretches[i].high }
     invariant every i in 1..at { stretches[i].low <= cuts[i - 1].high }
-    invariant extent.low <= low <= occupied_low <= extent.high and 0.0 <= width <= F64.max_value()
-    invariant identical(occupied_low, kept_low(extent, cuts, at))
-    invariant lie_between(stretches, extent, cuts)
-    invariant identical(width, width_of_first(extent, cuts, at))
-    invariant every laid in stretches { is_to_scale(laid, scale, spacing.length) }
-    invariant low == occupied_low
-      or (low == occupied_low - margin and drawn_low == start + spacing.margin)
-    invariant 0 <= start <= drawn_low
+    invariant extent.low <= low <= occupied_low <= extent.high
+
+    // A marker follows each one.
     invariant every i in 1..at { spacing.has_marker(stretches[i - 1].end, stretches[i].start) }
     invariant if at > 0 {
       spacing.has_marker(stretches[at - 1].end, spacing.distance(start))
     }
 
+    // They've used their share of the room, and so the rest will fit.
+    invariant identical(width, width_of_first(extent, cuts, at)) and 0.0 <= width <= F64.max_value()
     invariant drawn_low == room_used(spacing, scale, width, room) + at * spacing.break_cost()
+    invariant 0 <= start <= drawn_low
+    invariant every laid in stretches { is_to_scale(laid, scale, spacing.length) }
+    invariant low == occupied_low
+      or (low == occupied_low - margin and drawn_low == start + spacing.margin)
 
     hidden = without_margins(cut, margin)
     occupied = Interval { low: occupied_low, high: cut.low }
@@ -169,6 +172,7 @@ data Place { start: Int, drawn_low: Int, drawn_high: Int, end: Int }
 fn Stretch.new(low: F64, high: F64, occupied: Interval, place: Place, spacing: Spacing) -> Stretch {
   require F64.min_value() <= low <= occupied.low, occupied.high <= high <= F64.max_value()
 
+  // Each of these positions is no lower than the one before, as Stretch requires.
   proof distances_keep_order(spacing, place.start, place.drawn_low)
   proof distances_keep_order(spacing, place.drawn_low, place.drawn_high)
   proof distances_keep_order(spacing, place.drawn_high, place.end)

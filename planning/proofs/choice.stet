@@ -14,6 +14,21 @@ pub spec fn Budget.is_met_by(self, gap: F64, kept: F64, breaks: Int) -> Bool {
   gain >= @min_gain - @spacing.length * 1e-13
 }
 
+proof fn each_gains_as_much(budget: Budget, by_width: [Interval], cuts: [Interval], kept: F64) {
+  spec count = by_width.size
+
+  require if count > 0 {
+    budget.is_worth_cutting(by_width[count - 1].width(), kept, count)
+  }
+
+  require every cut in cuts { count > 0 and by_width[count - 1].width() <= cut.width() }
+
+  claim every cut in cuts { budget.is_met_by(cut.width(), kept, count) } by {
+    prove 0.0 <= by_width[count - 1].width()
+    a_wider_gap_gains_as_much(budget, by_width[count - 1].width(), cut.width(), kept, count)
+  }
+}
+
 proof fn a_wider_gap_gains_as_much(
   budget: Budget,
   narrow: F64,
@@ -88,15 +103,9 @@ pub proof fn gains_what_was_asked(
   spec length = spacing.length
   spec paid = spacing.distance(spacing.break_cost())
   spec before = spacing.distance(spacing.room_after(breaks) + spacing.break_cost())
-  prove spacing.break_cost() < spacing.total
-  prove spacing.room_after(breaks) + spacing.break_cost()
-    == spacing.total - (breaks - 1) * spacing.break_cost()
   costs_what_was_asked(spacing, marker, margin)
   distances_add_up(spacing, spacing.room_after(breaks), spacing.break_cost())
-  prove 0.0 <= scale.room <= length and 0.0 <= before <= length and 0.0 <= paid <= length
-  prove gap / (kept + gap) * before - paid >= budget.min_gain - length * 1e-13
   is_about_the_same_room(length, kept, scale.room, before, paid, cost)
-  prove 0.0 <= gap / (kept + gap) <= 1.5
   is_about_the_same_gain(
     length,
     gap / (kept + gap),

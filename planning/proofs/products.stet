@@ -62,8 +62,6 @@ pub proof fn products_keep_order(length: F64, per_unit: F64, low: F64, a: F64, b
   require are_in_range(length, per_unit), -1e20 <= low <= a <= b <= high <= 1e20
 
   claim 0.0 <= (b - a) * per_unit <= (high - low) * per_unit
-
-  prove 0.0 <= b - a <= b - low <= high - low
 }
 
 // Three positions make three distances. If two of those are about right, so is the other.

@@ -86,3 +86,10 @@ proof fn rounds_a_quotient(length: F64, grain: F64, distance: F64, limit: Grains
 
   claim (F64((halves + 1) / 2) * grain).is_near(distance, length * 4e-15)
 }
+
+pub proof fn is_the_marker_asked_for(spacing: Spacing, start: F64, end: F64, asked: F64) {
+  require spacing.is_ordinary(), spacing.has_marker(start, end), spacing.marker < spacing.total
+  require asked >= 0.0, spacing.stands_for(spacing.marker, asked)
+
+  claim (end - start).is_near(asked, spacing.length * 1e-12)
+}
