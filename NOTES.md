@@ -1,7 +1,7 @@
 # Notes
 
 ## Open questions about the spec
-- **What is a break's gain measured against?** Taken as the same axis with only that break left out. So ten idle nights that each gain enough once the other nine are cut are all cut, even if none would gain enough as the only break.
+- **What is a break's gain measured against?** Taken as the same axis with only that break left out. So ten idle nights that each gain enough once the other nine are cut are all cut, even if none would gain enough as the only break. With a high `max_breaks` and room for the markers, that can cut nearly every gap between single values, even with a large `min_gain`.
 - **What if cutting every gap would leave only single points?** They'd have no scale to share, so the narrowest gap is kept. An axis with just two values is never broken.
 - **Does a bar occupy all of its length?** No, or it could never cross a break. Give its end as a value and protect its baseline. A range is for what must stay in one piece.
 

@@ -60,20 +60,32 @@ A break's **gain** is the length that its gap would have if that one break weren
 Planning sorts the data, and takes about 0.15 s for a million values. Each mapping is a binary search of the stretches.
 
 ## What's proved
-These hold for all inputs, rounding included, whenever the call returns an answer.
+These hold for all inputs, rounding included.
+- No call panics, unless memory runs out. No rule rests on a check at run time.
+- `Axis.new` refuses just an option that's out of range, a number that isn't finite, an axis with nothing on it, or two values whose difference overflows. Its `Problem` is true of its arguments, and any index in it is that of a bad item. `split_bar` refuses just an end that isn't finite, and `split_line` that or an overflow.
+- An axis reaches from the lowest thing that it was given to the highest.
 - No break hides a value, any part of a range or a protected value, and each of those has a position.
 - There are never more breaks than `max_breaks`.
-- The stretches and markers lie end to end, from 0 to `length`, with no hole or overlap.
+- The stretches and markers lie end to end from 0 to `length`, so in exact numbers their lengths add up to it. No stretch ends before it starts.
 - A larger value is never drawn before a smaller one, and a later position never has a smaller value.
 - No value is drawn inside a marker, and no position leads to a hidden value.
 - No piece of a bar or a line is drawn through a marker.
-- A bar's pieces cover all of its values that the axis shows, and none beyond its ends.
+- If an end of a bar or a line is shown, the first or last piece has a `:tip` there, just where `position_of` puts it.
+- A bar's pieces cover all of its values that the axis shows, and none beyond its ends. Each is `:cut` at one edge of a marker, and the next goes on from the other edge.
+- If one axis shows all of a line's values, then along the other axis the line has just the pieces that a bar would.
 
-That no stretch ends before it starts is checked each time that an axis is planned, and the proofs rely on that check.
+The prover can only bound rounding where numbers have a range. So the next three are proved for a `length` from 1e-9 to 1e9, and each to within 1e-12 of that length. The last two also need values between -1e20 and 1e20, and the data's width, less the gaps that are cut, to be from 1e-20 to 1e20.
+- Each marker is as long as `marker`.
+- Each break gains at least `min_gain`.
+- In every stretch, any two values are as far apart as `scale()` says. A margin's values are rounded too, so this may also be off by the length that 1e-13 of the stretch's largest value has.
+
+The claims are on each call, and in laws.stet. rules.stet defines their terms, and planning/proofs/ has the lemmas about rounding.
 
 ## What's only tested
-- Each break gains what was asked for, and no other choice gives a larger scale. On small inputs, this is compared with a search of every set of gaps in exact arithmetic.
-- All stretches share one scale, each marker and margin has its size, and the two mappings undo each other, all to within rounding.
-- Adding up the lengths of the stretches and markers as F64s gives exactly `length`.
-- The order, positions and edges of a bar's pieces, and that a line's pieces follow the line and leave out nothing that's shown.
-- Which inputs `Axis.new` and `split_line` accept and refuse.
+- No other choice of breaks draws the data larger, and no break is made that gains nothing. On small inputs, `Axis.new` is compared with a search of every set of gaps in exact arithmetic, at every whole `min_gain`.
+- The gains and the shared scale at more extreme sizes, from 2^-1000 to 2^1000.
+- At any size, a marker is never shorter than `marker`, and so never has no size. Adding up the lengths as F64s gives exactly `length`. These two are `tested claim`s, which the tests try on the axes that they plan.
+- Each margin has its size, and the two mappings undo each other, both to within rounding.
+- Where a line meets a break or the end of an axis, its other coordinate is on the line. If neither axis shows all of a line, that none of what's shown is left out.
+- That an edge is `:clipped` at the end of an axis, and `:cut` where a bar ends inside a break.
+- That a `Problem` names the first bad item, and the wording of its message.
