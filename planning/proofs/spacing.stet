@@ -3,7 +3,7 @@
 part of spacing
 
 pub proof fn distances_keep_order(spacing: Spacing, fewer: Int, more: Int) {
-  require 0 <= fewer <= more
+  require 0 <= fewer <= more <= Int.max_value()
 
   claim spacing.distance(fewer) <= spacing.distance(more)
 
