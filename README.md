@@ -71,15 +71,15 @@ These hold for all inputs, rounding included.
 - No value is drawn inside a marker, and no position leads to a hidden value.
 - No piece of a bar or a line is drawn through a marker.
 - If an end of a bar or a line is shown, the first or last piece has a `:tip` there, just where `position_of` puts it.
-- A bar's pieces cover all of its values that the axis shows, and none beyond its ends. Each is `:cut` at one edge of a marker, and the next goes on from the other edge.
+- A bar's pieces cover all of its values that the axis shows, and none beyond its ends. Each but the last is `:cut` at one edge of a marker, and the next goes on from the other edge.
 - If one axis shows all of a line's values, then along the other axis the line has just the pieces that a bar would.
 
-The prover can only bound rounding where numbers have a range. So the next three are proved for a `length` from 1e-9 to 1e9, and each to within 1e-12 of that length. The last two also need values between -1e20 and 1e20, and the data's width, less the gaps that are cut, to be from 1e-20 to 1e20.
+The prover can only bound rounding where numbers have a range. So the next three are proved for a `length` from 1e-9 to 1e9, and each to within 1e-12 times that length. The last two also need values between -1e20 and 1e20, and the data's width, less the gaps that are cut, to be from 1e-20 to 1e20.
 - Each marker is as long as `marker`.
 - Each break gains at least `min_gain`.
 - In every stretch, any two values are as far apart as `scale()` says. A margin's values are rounded too, so this may also be off by the length that 1e-13 of the stretch's largest value has.
 
-The claims are on each call, and in laws.stet. rules.stet defines their terms, and planning/proofs/ has the lemmas about rounding.
+The claims are on each call, and in laws.stet. rules.stet defines their terms, and planning/proofs/ has the lemmas about rounding. Your own `stet prove` or release proves again that the package can't panic, which takes about a minute the first time. slow/importer.sh tries that, with the example above.
 
 ## What's only tested
 - No other choice of breaks draws the data larger, and no break is made that gains nothing. On small inputs, `Axis.new` is compared with a search of every set of gaps in exact arithmetic, at every whole `min_gain`.
