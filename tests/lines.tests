@@ -56,8 +56,7 @@ test "a line that leaves the chart is clipped" {
 }
 
 test "a line down from a huge outlier still reaches the small value" {
-  y_axis = Axis.new([0.0, 4.0, 1e30], Options { length: 400.0, max_breaks: 1, min_gain: 0.0 })
-  expect split_line(plain_axis(), y_axis, point(10.0, 1e30), point(20.0, 2.0)) == [
+  expect split_line(plain_axis(), huge_outlier_axis(), point(10.0, 1e30), point(20.0, 2.0)) == [
     piece((10.0, 400.0, :tip), (10.0, 392.0, :cut)),
     piece((20.0, 384.0, :cut), (20.0, 188.0, :tip)),
   ]
@@ -71,6 +70,42 @@ test "a line to or from a huge outlier is cut at the right height near its other
     == [piece((0.0, 0.0, :tip), (392.0, 4.0, :cut))]
   expect split_line(x_axis, plain_axis(), far, near)
     == [piece((392.0, 4.0, :cut), (0.0, 0.0, :tip))]
+}
+
+// It keeps 0 to 4 at positions 0 to 376, has a marker from 384 to 392, and draws 1e30 at 400.
+fn huge_outlier_axis() -> Axis {
+  Axis.new([0.0, 4.0, 1e30], Options { length: 400.0, max_breaks: 1, min_gain: 0.0 })
+}
+
+fn to_nine_places(pieces: [LinePiece]) -> List<LinePiece> {
+  pieces.map(
+    part => piece(
+      (part.from.x.round_to(9), part.from.y.round_to(9), part.from.edge),
+      (part.to.x.round_to(9), part.to.y.round_to(9), part.to.edge),
+    )
+  )
+}
+
+test "a line from an outlier of one axis to an outlier of the other only crosses two corners" {
+  axis = huge_outlier_axis()
+  expect to_nine_places(split_line(axis, axis, point(0.0, 1e30), point(1e30, 0.0))) == [
+    piece((0.0, 400.0, :tip), (8.0, 392.0, :cut)),
+    piece((392.0, 8.0, :cut), (400.0, 0.0, :tip)),
+  ]
+}
+
+test "a line to an outlier of both axes has the same slope beyond the breaks" {
+  axis = huge_outlier_axis()
+  expect to_nine_places(split_line(axis, axis, point(0.0, 0.0), point(1e30, 1e30))) == [
+    piece((0.0, 0.0, :tip), (384.0, 384.0, :cut)),
+    piece((392.0, 392.0, :cut), (400.0, 400.0, :tip)),
+  ]
+}
+
+test "a line whose ends are both far away still crosses the chart" {
+  far = each(1e30, 8e307)
+  expect split_line(plain_axis(), plain_axis(), point(-far, -far), point(far, far))
+    == [piece((0.0, 0.0, :clipped), (1000.0, 1000.0, :clipped))]
 }
 
 test "a line that can't be measured is refused" {
