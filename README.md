@@ -86,6 +86,6 @@ The claims are on each call, and in laws.stet. rules.stet defines their terms, a
 - The gains and the shared scale at more extreme sizes, from 2^-1000 to 2^1000.
 - At any size, a marker is never shorter than `marker`, and so never has no size. Adding up the lengths as F64s gives exactly `length`. These two are `tested claim`s, which the tests try on the axes that they plan.
 - Each margin has its size, and the two mappings undo each other, both to within rounding.
-- Where a line meets a break or the end of an axis, its other coordinate is on the line. If neither axis shows all of a line, that none of what's shown is left out.
+- Where a line meets a break or the end of an axis, its other coordinate is on the line. If neither axis shows all of a line, that none of what's shown is left out. Both are compared with the true line in big integers, with outliers and ends as far away as 9e307.
 - That an edge is `:clipped` at the end of an axis, and `:cut` where a bar ends inside a break.
 - That a `Problem` names the first bad item, and the wording of its message.

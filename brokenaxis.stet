@@ -10,6 +10,7 @@ must not panic
 
 part bars, laws, lines, rules
 
+import ./course { Course, Unrounded }
 import ./planning/choice { Budget }
 import ./planning/gaps { Interval, Survey, are_in_order }
 import ./planning/layout

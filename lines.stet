@@ -51,9 +51,12 @@ pub fn split_line(x_axis: Axis, y_axis: Axis, from: Point, to: Point) -> List<Li
     fail :too_far_apart
   }
 
-  // The line is cut into columns by the x axis, and then each column by the y axis.
-  var pieces = List<LinePiece>()
+  // Each axis splits the line's values as it would a bar's. That makes a grid, and the line has a
+  // piece in each cell that it passes through.
   columns = x_axis.split_bar(from.x, to.x)
+  rows = y_axis.split_bar(from.y, to.y)
+  line = Line { x_axis, y_axis, course: Course.new(from.x, to.x, from.y, to.y) }
+  var pieces = List<LinePiece>()
   for at, column in columns {
     invariant every piece in pieces {
       x_axis.is_kept_between(piece.from.x, piece.to.x)
@@ -74,64 +77,18 @@ pub fn split_line(x_axis: Axis, y_axis: Axis, from: Point, to: Point) -> List<Li
     }
 
     invariant if at > 0 and x_axis.shows_all(min(from.x, to.x), max(from.x, to.x)) {
-      goes_up_like(pieces, y_axis.split_bar(from.y, to.y))
+      goes_up_like(pieces, rows)
     }
 
-    enters = if column.from.edge is :tip { from.y } else { y_on_line(from, to, column.from.value) }
-    leaves = if column.to.edge is :tip { to.y } else { y_on_line(from, to, column.to.value) }
-    proof can_measure_within(from.y, to.y, enters, leaves)
-    proof can_measure_within(0.0, x_axis.length, column.from.position, column.to.position)
-    add_column(edit pieces, column, y_axis.split_bar(enters, leaves), enters, leaves)
+    first = rows.partition_point(row => line.leaves_before(row, column))
+    past_last = rows.partition_point(row => not line.enters_after(row, column))
+    line.add_column(edit pieces, column, rows[first..max(first, past_last)])
   }
 
   pieces
 }
 
-// Adds a piece for each row of a column that the line enters and leaves at two y values.
-fn add_column(
-  edit pieces: List<LinePiece>,
-  column: BarPiece,
-  rows: [BarPiece],
-  enters: F64,
-  leaves: F64,
-) {
-  proved require can_measure(enters, leaves), can_measure(column.from.position, column.to.position)
-  spec before = old pieces.size
-
-  claim pieces.size == before + rows.size and identical(pieces[..before], old pieces)
-  claim every at, row in rows {
-    is_in(pieces[before + at].from, column.from, row.from, column)
-      and is_in(pieces[before + at].to, column.to, row.to, column)
-  }
-
-  for row in rows {
-    pieces.push(LinePiece {
-      from: line_end(column.from, row.from, column, enters, leaves),
-      to: line_end(column.to, row.to, column, enters, leaves),
-    })
-  }
-}
-
-// Whether a piece ends at the height of y, and at x unless the y axis stops it sooner.
-spec fn is_in(end: LineEnd, x: BarEnd, y: BarEnd, column: BarPiece) -> Bool {
-  identical(end.y, y.position)
-    and if y.edge is :tip {
-      identical(end.x, x.position) and end.edge == x.edge
-    } else {
-      min(column.from.position, column.to.position)
-          <= end.x
-          <= max(column.from.position, column.to.position)
-        and end.edge == y.edge
-    }
-}
-
 fn Point.is_finite(self) -> Bool { @x.is_finite() and @y.is_finite() }
-
-fn y_on_line(from: Point, to: Point, x: F64) -> F64 {
-  proved require can_measure(from.x, to.x), can_measure(from.y, to.y)
-
-  interpolate(x, from.x, to.x, from.y, to.y)
-}
 
 // This equals (a - b).abs(), in a form whose order the prover can follow.
 fn difference(a: F64, b: F64) -> F64 { max(a, b) - min(a, b) }
@@ -140,45 +97,95 @@ pub spec fn can_measure(a: F64, b: F64) -> Bool {
   a.is_finite() and b.is_finite() and (max(a, b) - min(a, b)).is_finite()
 }
 
-proof fn can_measure_within(from: F64, to: F64, a: F64, b: F64) {
-  require can_measure(from, to)
-  require min(from, to) <= a <= max(from, to), min(from, to) <= b <= max(from, to)
+// A line, and the axes that it's drawn on.
+type Line { x_axis: read Axis, y_axis: read Axis, course: Course }
 
-  claim can_measure(a, b)
-
-  prove 0.0 <= difference(a, b) <= max(a, b) - min(from, to) <= difference(from, to)
+// Returns how much later the line reaches x than y. It's negative if the line reaches x first.
+fn Line.lag(self, x: BarEnd, y: BarEnd) -> F64 {
+  @course.lag(@x_axis.unrounded(x), @y_axis.unrounded(y))
 }
 
-// Returns one end of a piece, in a column that the line enters and leaves at two y values. It's at
-// the column's own end unless the y axis stops it sooner.
-fn line_end(x: BarEnd, y: BarEnd, column: BarPiece, enters: F64, leaves: F64) -> LineEnd {
-  proved require can_measure(enters, leaves), can_measure(column.from.position, column.to.position)
+// Returns the value that's really at the end of a piece of a bar.
+fn Axis.unrounded(self, end: BarEnd) -> Unrounded {
+  if end.edge is :tip { return Unrounded { value: end.value, error: 0.0 } }
 
-  if y.edge is :tip {
-    return LineEnd { x: x.position, y: y.position, edge: x.edge }
+  // The last stretch isn't searched, so it's the answer if no other is.
+  others = @stretches[..@stretches.size - 1]
+  stretch = @stretches[others.partition_point(other => other.high < end.value)]
+  Unrounded { value: end.value, error: layout.error_at(stretch, end.position, @shared) }
+}
+
+// Whether the line has left a row before it enters a column. Nothing is before or after a tip.
+fn Line.leaves_before(self, row: BarPiece, column: BarPiece) -> Bool {
+  row.to.edge is not :tip and column.from.edge is not :tip and @lag(column.from, row.to) > 0.0
+}
+
+// Whether the line only enters a row after it has left a column.
+fn Line.enters_after(self, row: BarPiece, column: BarPiece) -> Bool {
+  row.from.edge is not :tip and column.to.edge is not :tip and @lag(column.to, row.from) < 0.0
+}
+
+// Adds a piece for each of the rows that the line passes through in a column.
+fn Line.add_column(self, edit pieces: List<LinePiece>, column: BarPiece, rows: [BarPiece]) {
+  proved require column.is_placed(), every row in rows { row.is_placed() }
+  spec before = old pieces.size
+
+  claim pieces.size == before + rows.size and identical(pieces[..before], old pieces)
+  claim every at, row in rows {
+    comes_in_at(pieces[before + at].from, column, row)
+      and comes_in_at(pieces[before + at].to, column.reversed(), row.reversed())
   }
 
-  position = interpolate(y.value, enters, leaves, column.from.position, column.to.position)
-  LineEnd { x: position, y: y.position, edge: y.edge }
+  // A line leaves a cell where it would come in if it went the other way.
+  for row in rows {
+    pieces.push(LinePiece {
+      from: entry(column, row, (x, y) => @lag(x, y)),
+      to: entry(column.reversed(), row.reversed(), (x, y) => -@lag(x, y)),
+    })
+  }
 }
 
-// Returns the number that's as far along from first to last as `at` is from `from` to `to`.
-fn interpolate(at: F64, from: F64, to: F64, first: F64, last: F64) -> F64 {
-  proved require can_measure(from, to), can_measure(first, last)
+fn BarPiece.reversed(self) -> BarPiece { BarPiece { from: @to, to: @from } }
 
-  claim min(first, last) <= result <= max(first, last)
+// Returns where a line comes into a cell. That's through the side that it reaches last.
+fn entry(column: BarPiece, row: BarPiece, lag: pure fn(BarEnd, BarEnd) -> F64) -> LineEnd {
+  (x, y) = (column.from, row.from)
+  if x.edge is :tip and y.edge is :tip {
+    return LineEnd { x: x.position, y: y.position, edge: :tip }
+  }
 
-  slope = Scale { width: difference(from, to), room: difference(first, last) }
-  direction = if first <= last { 1.0 } else { -1.0 }
-
-  // It measures from the nearer end, since the other may be an outlier that would swamp the answer.
-  answer = if (at - from).abs() <= (to - at).abs() {
-    first + direction * slope.distance_of((at - from).abs())
+  at_corner = lag(x, y)
+  if y.edge is :tip or (x.edge is not :tip and at_corner >= 0.0) {
+    LineEnd { x: x.position, y: crossing(row, at_corner, lag(x, row.to)), edge: x.edge }
   } else {
-    last - direction * slope.distance_of((to - at).abs())
+    LineEnd { x: crossing(column, at_corner, lag(column.to, y)), y: y.position, edge: y.edge }
   }
+}
 
-  layout.confine(answer, min(first, last), max(first, last))
+// Returns where a line crosses one side of a cell, from its lags at that side's two ends.
+fn crossing(side: BarPiece, at_from: F64, at_to: F64) -> F64 {
+  claim if side.is_placed() { side.has(result) }
+
+  (from, to) = (side.from.position, side.to.position)
+  if at_from == 0.0 { return from }
+
+  layout.confine(from + at_from / (at_from - at_to) * (to - from), min(from, to), max(from, to))
+}
+
+// Whether an end is on one of the two sides that a line can come into a cell by, and has that
+// side's edge. It's only a tip at their corner.
+spec fn comes_in_at(end: LineEnd, column: BarPiece, row: BarPiece) -> Bool {
+  is_on_x = end.x == column.from.position and end.edge == column.from.edge
+  is_on_y = end.y == row.from.position and end.edge == row.from.edge
+  column.has(end.x)
+    and row.has(end.y)
+    and if end.edge is :tip { is_on_x and is_on_y } else { is_on_x or is_on_y }
+}
+
+spec fn BarPiece.is_placed(self) -> Bool { @from.position.is_finite() and @to.position.is_finite() }
+
+spec fn BarPiece.has(self, position: F64) -> Bool {
+  min(@from.position, @to.position) <= position <= max(@from.position, @to.position)
 }
 
 // The end of a line at a point, if both axes show it.

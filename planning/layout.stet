@@ -206,7 +206,7 @@ fn Stretch.values(self) -> Interval { Interval { low: @low, high: @high } }
 
 fn Stretch.positions(self) -> Interval { Interval { low: @start, high: @end } }
 
-// These two aren't methods, because the package's users see a Stretch's methods but have no Scale.
+// These aren't methods, because the package's users see a Stretch's methods but have no Scale.
 pub fn position_in(stretch: Stretch, value: F64, scale: Scale) -> F64 {
   claim stretch.start <= result <= stretch.end
 
@@ -217,6 +217,16 @@ pub fn value_in(stretch: Stretch, position: F64, scale: Scale) -> F64 {
   claim stretch.low <= result <= stretch.high
 
   follow(position, stretch.drawn, stretch.occupied, stretch.values(), scale.inverse())
+}
+
+// Returns what was lost when the value at a stretch's start or end was rounded to its low or high.
+// Beside a huge outlier, that's the whole margin.
+pub fn error_at(stretch: Stretch, position: F64, scale: Scale) -> F64 {
+  if position == stretch.start {
+    (stretch.occupied.low - stretch.low) - scale.difference_of(stretch.drawn.low - stretch.start)
+  } else {
+    (stretch.occupied.high - stretch.high) + scale.difference_of(stretch.end - stretch.drawn.high)
+  }
 }
 
 // Maps a number by the scale so that the ends of source land exactly on the ends of target.

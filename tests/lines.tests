@@ -108,6 +108,18 @@ test "a line whose ends are both far away still crosses the chart" {
     == [piece((0.0, 0.0, :clipped), (1000.0, 1000.0, :clipped))]
 }
 
+test "a line crosses all of an axis with a single value, at the place where it has that value" {
+  single = Axis.new([7.0], Options { length: 400.0, max_breaks: 0, min_gain: 0.0 })
+  (from, to) = (point(0.0, 0.0), point(14.0, 14.0))
+  expect split_line(single, plain_axis(), from, to)
+    == [piece((0.0, 7.0, :clipped), (400.0, 7.0, :clipped))]
+  expect split_line(plain_axis(), single, from, to)
+    == [piece((7.0, 0.0, :clipped), (7.0, 400.0, :clipped))]
+  expect split_line(single, single, from, to)
+    == [piece((0.0, 0.0, :clipped), (400.0, 400.0, :clipped))]
+  expect split_line(single, single, from, point(14.0, 15.0)) == []
+}
+
 test "a line that can't be measured is refused" {
   axis = plain_axis()
   bad = each(point(F64.nan(), 0.0), point(0.0, F64.infinity()))
