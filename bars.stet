@@ -42,6 +42,13 @@ pub fn Axis.split_bar(self, from: F64, to: F64) -> List<BarPiece> fails Problem 
     }
   }
 
+  // Each piece is drawn as far as its values go, and its edges say why it stops.
+  claim if succeeds {
+    every piece in result {
+      @is_true_end(piece.from, from) and @is_true_end(piece.to, to)
+    }
+  }
+
   // An end that the axis shows is a tip, just where position_of puts it.
   claim if succeeds and @position_of(from) is some(position) {
     result.size > 0 and result[0].from == BarEnd { value: from, position, edge: :tip }
@@ -89,7 +96,7 @@ pub fn Axis.split_bar(self, from: F64, to: F64) -> List<BarPiece> fails Problem 
 fn Axis.end_toward(self, value: F64, at: Size) -> BarEnd {
   require at < @stretches.size, value.is_finite()
 
-  claim result.value == nearest_in(@stretches[at], value)
+  claim result.value == nearest_in(@stretches[at], value) and @is_true_end(result, value)
   claim @stretches[at].start <= result.position <= @stretches[at].end
 
   stretch = @stretches[at]
@@ -109,6 +116,20 @@ pub spec fn nearest_in(stretch: Stretch, value: F64) -> F64 {
 }
 
 pub spec fn Axis.is_kept_between(self, a: F64, b: F64) -> Bool { @is_kept(min(a, b), max(a, b)) }
+
+// Whether the end of a piece is where its edge says, for a bar that goes on toward a value.
+pub spec fn Axis.is_true_end(self, end: BarEnd, toward: F64) -> Bool {
+  match end.edge {
+    :tip => end.value == toward and @position_of(toward) == end.position
+    :clipped => (toward < @low() and end.value == @low() and end.position == 0.0)
+      or (toward > @high() and end.value == @high() and end.position == @length)
+    :cut => any at in 1..@stretches.size {
+      (below, above) = (@stretches[at - 1], @stretches[at])
+      (toward > below.high and end.value == below.high and end.position == below.end)
+        or (toward < above.low and end.value == above.low and end.position == above.start)
+    }
+  }
+}
 
 // Whether two ends are on the two sides of one marker, and say so.
 pub spec fn Axis.is_cut_between(self, below: BarEnd, above: BarEnd) -> Bool {
