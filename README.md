@@ -72,7 +72,7 @@ These hold for all inputs, rounding included.
 - No piece of a bar or a line is drawn through a marker.
 - If an end of a bar or a line is shown, the first or last piece has a `:tip` there, just where `position_of` puts it.
 - A bar's pieces cover all of its values that the axis shows, and none beyond its ends. Each but the last is `:cut` at one edge of a marker, and the next goes on from the other edge.
-- A bar's piece only has a `:tip` where the bar ends. It's only `:cut` at an edge of a marker, and only `:clipped` at an end of the axis, and then the bar does go further.
+- A piece only has a `:tip` where its bar or line ends. It's only `:cut` at an edge of a marker, and only `:clipped` at an end of an axis, and then the bar or line does go further.
 - If one axis shows all of a line's values, then along the other axis the line has just the pieces that a bar would.
 
 The prover can only bound rounding where numbers have a range. So the next three are proved for a `length` from 1e-9 to 1e9, and each to within 1e-12 times that length. The last two also need values between -1e20 and 1e20, and the data's width, less the gaps that are cut, to be from 1e-20 to 1e20.
@@ -88,5 +88,4 @@ The claims are on each call, and in laws.stet. rules.stet defines their terms, a
 - At any size, a marker is never shorter than `marker`, and so never has no size. Adding up the lengths as F64s gives exactly `length`. These two are `tested claim`s, which the tests try on the axes that they plan.
 - Each margin has its size, and the two mappings undo each other, both to within rounding.
 - Where a line meets a break or the end of an axis, its other coordinate is on the line. If neither axis shows all of a line, that none of what's shown is left out. Both are compared with the true line in big integers, with outliers and ends as far away as 9e307.
-- That a line is only `:clipped` at the end of an axis, and only `:cut` at a marker.
 - That a `Problem` names the first bad item, and the wording of its message.

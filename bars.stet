@@ -131,6 +131,11 @@ pub spec fn Axis.is_true_end(self, end: BarEnd, toward: F64) -> Bool {
   }
 }
 
+// Whether a bar that goes on toward a value could have an end at a position, with that edge.
+pub spec fn Axis.stops_at(self, position: F64, edge: Edge, toward: F64) -> Bool {
+  any value: F64 { @is_true_end(BarEnd { value, position, edge }, toward) }
+}
+
 // Whether two ends are on the two sides of one marker, and say so.
 pub spec fn Axis.is_cut_between(self, below: BarEnd, above: BarEnd) -> Bool {
   below.edge is :cut and above.edge is :cut and any at in 1..@stretches.size {

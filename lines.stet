@@ -28,6 +28,14 @@ pub fn split_line(x_axis: Axis, y_axis: Axis, from: Point, to: Point) -> List<Li
     }
   }
 
+  // A piece only stops at the line's own end, a marker or the end of an axis, and says which.
+  claim if succeeds {
+    every piece in result {
+      is_true_line_end(x_axis, y_axis, piece.from, from)
+        and is_true_line_end(x_axis, y_axis, piece.to, to)
+    }
+  }
+
   // An end that both axes show is a tip, just where position_of puts it.
   claim if succeeds and tip_at(x_axis, y_axis, from) is some(tip) {
     result.size > 0 and result[0].from == tip
@@ -61,6 +69,11 @@ pub fn split_line(x_axis: Axis, y_axis: Axis, from: Point, to: Point) -> List<Li
     invariant every piece in pieces {
       x_axis.is_kept_between(piece.from.x, piece.to.x)
         and y_axis.is_kept_between(piece.from.y, piece.to.y)
+    }
+
+    invariant every piece in pieces {
+      is_true_line_end(x_axis, y_axis, piece.from, from)
+        and is_true_line_end(x_axis, y_axis, piece.to, to)
     }
 
     invariant if at == 0 { pieces.size == 0 }
@@ -191,6 +204,15 @@ spec fn BarPiece.has(self, position: F64) -> Bool {
 // The end of a line at a point, if both axes show it.
 pub spec fn tip_at(x_axis: Axis, y_axis: Axis, point: Point) -> LineEnd? {
   LineEnd { x: try x_axis.position_of(point.x), y: try y_axis.position_of(point.y), edge: :tip }
+}
+
+// Whether the end of a piece is where its edge says, for a line that goes on toward a point.
+pub spec fn is_true_line_end(x_axis: Axis, y_axis: Axis, end: LineEnd, toward: Point) -> Bool {
+  if end.edge is :tip {
+    tip_at(x_axis, y_axis, toward) == end
+  } else {
+    x_axis.stops_at(end.x, end.edge, toward.x) or y_axis.stops_at(end.y, end.edge, toward.y)
+  }
 }
 
 // Whether a line has the same pieces as a bar along the x axis, or below, along the y axis.
