@@ -23,5 +23,6 @@
 - So that lengths add up exactly, `marker` and `margin` are rounded up to a multiple of the step between floats at `length`. Whole numbers and halves don't change.
 - Next to a value so large that a margin's worth of difference rounds away, the margin is still drawn in full. That stretch's `low` and `high` can then be equal.
 - With a `margin` of 0, a lone outlier's stretch has no length, and nor has the piece of a bar in it.
+- If both axes stop a line at the very same point, its `edge` is the x axis's.
 - A line is placed as exactly beside a huge outlier as anywhere else, unless its ends are more than 1e400 times as far apart as the data is wide.
 - Values whose difference overflows an F64, such as -1e308 and 1e308, are refused on one axis or in one line.

@@ -102,6 +102,12 @@ test "a line to an outlier of both axes has the same slope beyond the breaks" {
   ]
 }
 
+test "an outlier can be 1e400 times the size of the other data" {
+  axis = Axis.new([0.0, 4e-93, 4e307], Options { length: 400.0, max_breaks: 1, min_gain: 0.0 })
+  expect to_nine_places(split_line(axis, axis, point(0.0, 0.0), point(4e307, 2e307)))
+    == [piece((0.0, 0.0, :tip), (384.0, 192.0, :cut))]
+}
+
 test "a line whose ends are both far away still crosses the chart" {
   far = each(1e30, 8e307)
   expect split_line(plain_axis(), plain_axis(), point(-far, -far), point(far, far))
@@ -207,6 +213,14 @@ test "a line that's hidden at both ends shows where it crosses a corner" {
     == [piece((0.0, 60.0, :clipped), (24.0, 84.0, :cut))]
   expect split_line(axis, axis, point(0.0, 80.0), point(80.0, 0.0))
     == [piece((76.0, 84.0, :cut), (84.0, 76.0, :cut))]
+}
+
+test "a line that stops just at a corner has the x axis's edge" {
+  (from, to) = (point(0.0, 0.0), point(84.0, 2000.0))
+  expect split_line(outlier_axis(), plain_axis(), from, to)
+    == [piece((0.0, 0.0, :tip), (84.0, 1000.0, :cut))]
+  expect split_line(plain_axis(), outlier_axis(), from, point(to.y, to.x))
+    == [piece((0.0, 0.0, :tip), (1000.0, 84.0, :clipped))]
 }
 
 fn touches_marker(axis: Axis, position: F64) -> Bool {
