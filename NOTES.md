@@ -1,8 +1,8 @@
 # Notes
 
 ## Open questions about the spec
-- **What is a break's gain measured against?** Taken as the same axis with only that break left out. So ten idle nights that each gain enough once the other nine are cut are all cut, even if none would gain enough as the only break. With a high `max_breaks` and room for the markers, that can cut nearly every gap between single values, even with a large `min_gain`.
-- **What if cutting every gap would leave only single points?** They'd have no scale to share, so the narrowest gap is kept. An axis with just two values is never broken.
+- **What is a break's gain measured against?** Taken as the same axis with only that break left out. So ten idle nights that each gain enough once the other nine are cut are all cut, even if none would gain enough as the only break. But evenly spaced values can be cut too: 0, 1, … 29 on an axis of 1000, with a `min_gain` of 100, get 28 breaks if `max_breaks` allows that many, and none if it's 26. The alternative is to cut from the widest gap down, and stop at the first that doesn't gain enough at its turn. That would leave those values alone, but the ten nights would need a lower `min_gain`.
+- **What if cutting every gap would leave only single points?** They'd have no scale to share, so the narrowest gap is kept, however narrow it is. With two breaks, the values 0, 0.3, 0.1 + 0.2 and 1 give most of the axis to the rounding error between the middle two. The alternative is an option for the largest scale. An axis with just two values is never broken.
 - **Does a bar occupy all of its length?** No, or it could never cross a break. Give its end as a value and protect its baseline. A range is for what must stay in one piece.
 
 ## Rules that must always hold
@@ -15,13 +15,13 @@
 7. No bar or line is drawn through a marker, and none loses a part that the axis shows.
 
 ## Other rules that a user would notice
-- Of two equally wide gaps, the lower is cut first.
-- A break hides only what's strictly between its `low` and `high`, so those two values are drawn, at the marker's edges.
+- Of two gaps whose widths are equal as F64s, the lower is cut first.
+- A break hides only what's strictly between its `low` and `high`, so those two values are drawn, at the marker's edges to within their own rounding.
 - Margins are only kept beside markers. The lowest and highest values are at the very ends of the axis.
-- An axis with a single value draws it in the middle, and its `scale()` is infinite.
+- An axis with a single value draws it in the middle, and its `scale()` is infinite. So is that of an axis whose data is so narrow that the scale overflows.
 - A marker can't have a size of 0, since nobody could see the break. One that's too large to fit just means no breaks.
 - So that lengths add up exactly, `marker` and `margin` are rounded up to a multiple of the step between floats at `length`. Whole numbers and halves don't change.
-- Next to a value so large that a margin's worth of difference rounds away, the margin is still drawn in full. That stretch's `low` and `high` can then be equal.
+- Next to a value so large that a margin's worth of difference rounds away, the margin is still drawn in full. That stretch's `low` and `high` can then be equal, and `position_of` puts them where the value is, a margin away from the marker.
 - With a `margin` of 0, a lone outlier's stretch has no length, and nor has the piece of a bar in it.
 - If both axes stop a line at the very same point, its `edge` is the x axis's.
 - A line is placed as exactly beside a huge outlier as anywhere else, unless its ends are more than 1e400 times as far apart as the data is wide.

@@ -50,7 +50,7 @@ Each end of a piece has an `edge`: `:tip` where the bar or line really ends, `:c
 | Option | What it means |
 |-|-|
 | `length` | The axis's length, in pixels or any other unit. |
-| `max_breaks` | The most breaks to make. |
+| `max_breaks` | The most breaks to make. Keep it to what the chart needs, since each break lets the others gain more. If it allows a break in nearly every gap between single values, you may get that even with a large `min_gain`. |
 | `min_gain` | The room that each break has to gain. Any gap can be cut, even between evenly spaced values, so ask for a good part of the length. |
 | `marker` | The space for each marker. It's 8 unless you set it. |
 | `margin` | How much of the gap stays on each side of a marker, so that no data touches it. It's 8 unless you set it. |
@@ -83,9 +83,10 @@ The prover can only bound rounding where numbers have a range. So the next three
 The claims are on each call, and in laws.stet. rules.stet defines their terms, and planning/proofs/ has the lemmas about rounding. Your own `stet prove` or release proves again that the package can't panic, which takes about a minute the first time. slow/importer.sh tries that, with the example above.
 
 ## What's only tested
-- No other choice of breaks draws the data larger, and no break is made that gains nothing. On small inputs, `Axis.new` is compared with a search of every set of gaps in exact arithmetic, at every whole `min_gain`.
+- No other choice of breaks draws the data larger, and no break is made that gains nothing, both to within rounding. The proofs alone would allow an axis that's never broken. On small inputs, `Axis.new` is compared with a search of every set of gaps in exact arithmetic, at every whole `min_gain`.
 - The gains and the shared scale at more extreme sizes, from 2^-1000 to 2^1000.
 - At any size, a marker is never shorter than `marker`, and so never has no size. Adding up the lengths as F64s gives exactly `length`. These two are `tested claim`s, which the tests try on the axes that they plan.
+- The lowest and highest values are drawn at the very ends of the axis.
 - Each margin has its size, and the two mappings undo each other, both to within rounding.
-- Where a line meets a break or the end of an axis, its other coordinate is on the line. If neither axis shows all of a line, that none of what's shown is left out. Both are compared with the true line in big integers, with outliers and ends as far away as 9e307.
+- Where a line meets a break or the end of an axis, its other coordinate is on the line. If neither axis shows all of a line, that its pieces are in order, and none is left out or added. These are compared with the true line in big integers, with outliers and ends as far away as 9e307.
 - That a `Problem` names the first bad item, and the wording of its message.
