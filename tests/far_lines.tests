@@ -106,9 +106,8 @@ fn TrueLine.distance_to(self, x: F64, y: F64) -> F64 {
   @offset + (x - @column.position) * @up - (y - @row.position) * @right
 }
 
-fn TrueLine.expect_drawn_by(self, pieces: [LinePiece]) {
+fn TrueLine.expect_drawn_by(self, here: [LinePiece]) {
   (across, upward) = (@column.bar, @row.bar)
-  here = pieces.filter(piece => @column.has(piece.from.x) and @row.has(piece.from.y))
   expect here.size <= 1
 
   // If it passes between two corners, it has to be drawn.
@@ -138,11 +137,16 @@ fn expect_true_pieces(x: Side, y: Side) {
   if from == to { return }
 
   pieces = split_line(x.axis(), y.axis(), from, to)
+  var in_order = List<LinePiece>()
   for column in x.bands() {
     for row in y.bands() {
-      TrueLine.new(column, row, x.past_start(to.x), y.past_start(to.y)).expect_drawn_by(pieces)
+      here = pieces.filter(piece => column.has(piece.from.x) and row.has(piece.from.y))
+      TrueLine.new(column, row, x.past_start(to.x), y.past_start(to.y)).expect_drawn_by(here)
+      in_order.extend(here)
     }
   }
+
+  expect pieces == in_order
 }
 
 test "a line is drawn just where it is, however far away its ends are" (x: Side, y: Side) {
