@@ -1,0 +1,55 @@
+// Which gaps are cut, on the owner's examples.
+import brokenaxis { Axis, Options, Range }
+
+const usual = Options { length: 400.0, max_breaks: 2, min_gain: 100.0 }
+
+// Each gap is given by the data at its two ends.
+fn expect_breaks_in(axis: Axis, gaps: [(F64, F64)]) {
+  expect axis.breaks().size == gaps.size
+  for at, cut in axis.breaks() { expect gaps[at].0 <= cut.low and cut.high <= gaps[at].1 }
+}
+
+fn expect_positions(axis: Axis, values: [F64], positions: [F64]) {
+  for at, value in values {
+    expect (axis.position_of(value) else panic("{value} is hidden")).is_near(positions[at], 1e-6)
+  }
+}
+
+test "evenly spaced values aren't cut, however many breaks are allowed" {
+  options = Options { ..usual, length: 1000.0, max_breaks: each(26, 28, 100) }
+  expect Axis.new(List.filled_by(30, at => F64(at)), options).breaks().size == 0
+}
+
+test "nor are they once an outlier's gap is cut" {
+  values = [0.0, 10.0, 20.0, 30.0, 40.0, 50.0, 1000.0]
+  axis = Axis.new(values, Options { ..usual, max_breaks: each(1, 5, 9) })
+  expect_breaks_in(axis, [(50.0, 1000.0)])
+  expect_positions(axis, [10.0, 50.0, 1000.0], [75.2, 376.0, 400.0])
+}
+
+test "equal gaps are cut from the lowest up, if the first gains enough by itself" {
+  values = [0.0, 25.0, 50.0, 75.0, 100.0]
+  expect_breaks_in(Axis.new(values, Options { ..usual, max_breaks: 4, min_gain: 77.0 }), [])
+
+  axis = Axis.new(values, Options { ..usual, max_breaks: 4, min_gain: 76.0 })
+  expect_breaks_in(axis, [(0.0, 25.0), (25.0, 50.0), (50.0, 75.0)])
+  expect_positions(axis, [25.0, 50.0, 75.0, 100.0], [24.0, 48.0, 72.0, 400.0])
+}
+
+test "a gap is measured with the wider ones cut" {
+  ranges = [Range { from: 0.0, to: 50.0 }]
+  axis = Axis.new([1000.0, 1e6], Options { ..usual, min_gain: 200.0 }, ranges)
+  expect_breaks_in(axis, [(50.0, 1000.0), (1000.0, 1e6)])
+  expect_positions(axis, [50.0, 1000.0, 1e6], [352.0, 376.0, 400.0])
+}
+
+test "equal nights are all cut if the first gains enough, and otherwise none is" {
+  days = List.filled_by(5, day => Range { from: F64(24 * day + 9), to: F64(24 * day + 17) })
+  options = Options { length: 1040.0, max_breaks: 10, min_gain: 136.0 }
+  axis = Axis.new([], options, days)
+  expect_breaks_in(axis, [(17.0, 33.0), (41.0, 57.0), (65.0, 81.0), (89.0, 105.0)])
+  expect axis.scale().is_near(23.6, 1e-6)
+  expect_positions(axis, [17.0, 33.0], [188.8, 212.8])
+
+  expect_breaks_in(Axis.new([], Options { ..options, min_gain: 137.0 }, days), [])
+}
