@@ -52,16 +52,16 @@ data Ratio { room: Int, width: Int }
 
 // The scale when some gaps are cut out of the whole, or none if the spec rules that choice out.
 fn scale_if_allowed(cut_widths: [Int], whole: Int, cost: Int, min_gain: Int) -> Ratio? {
-  room = 100 - cost * cut_widths.size
-  width = whole - cut_widths.sum()
-  if room <= 0 or width <= 0 { return none }
-
-  for gap in cut_widths {
-    // With this gap put back, it would take up this much, divided by width + gap.
-    taken = gap * (room + cost)
-    if taken <= cost * (width + gap) or taken < (cost + min_gain) * (width + gap) { return none }
+  var room = 100, width = whole
+  for gap in cut_widths.sorted().reversed() {
+    // At its turn, the gap takes up this much, divided by width.
+    taken = gap * room
+    if taken <= cost * width or taken < (cost + min_gain) * width { return none }
+    room -= cost
+    width -= gap
   }
 
+  if room <= 0 or width <= 0 { return none }
   Ratio { room, width }
 }
 

@@ -85,9 +85,14 @@ const parts = 1024
 
 fn Plan.each_break_gains(self, cost: Int, min_parts: Int) -> Bool {
   @cuts.all(cut => {
-    // This is the gain, times the width that there would be if the gap were put back.
-    gain = cut.width() * (@room + cost) - cost * (@width + cut.width())
-    gain > 0 and gain * parts >= min_parts * (@width + cut.width())
+    // At its turn, this gap and all that come after it are still there.
+    uncut = @cuts.filter(other => (-other.width(), other.low) >= (-cut.width(), cut.low))
+    room = @room + cost * uncut.size
+    width = @width + uncut.sum(gap => gap.width())
+
+    // This is the gain, times that width.
+    gain = cut.width() * room - cost * width
+    gain > 0 and gain * parts >= min_parts * width
   })
 }
 
