@@ -1,18 +1,18 @@
 # Notes
 
 ## Open questions about the spec
-- **What is a break's gain measured against?** Taken as the same axis with only that break left out. So ten idle nights that each gain enough once the other nine are cut are all cut, even if none would gain enough as the only break. But evenly spaced values can be cut too: 0, 1, … 29 on an axis of 1000, with a `min_gain` of 100, get 28 breaks if `max_breaks` allows that many, and none if it's 26. The alternative is to cut from the widest gap down, and stop at the first that doesn't gain enough at its turn. That would leave those values alone, but the ten nights would need a lower `min_gain`.
 - **What if cutting every gap would leave only single points?** They'd have no scale to share, so the narrowest gap is kept, however narrow it is. With two breaks, the values 0, 0.3, 0.1 + 0.2 and 1 give most of the axis to the rounding error between the middle two. The alternative is an option for the largest scale. An axis with just two values is never broken.
 - **Does a bar occupy all of its length?** No, or it could never cross a break. Give its end as a value and protect its baseline. A range is for what must stay in one piece.
 
 ## Rules that must always hold
 1. A break never hides one of my values, any part of one of my ranges, or a value that I protected.
-2. I never get more breaks than I allowed, and each one gains at least the room that I asked for.
-3. No other choice of breaks within those limits would draw my data larger.
+2. I never get more breaks than I allowed, and each one gains at least the room that I asked for at its turn.
+3. No other choice of breaks that passes the rules in README.md would draw my data larger, to within rounding.
 4. All the kept stretches are drawn at one scale, and a larger value is never drawn before a smaller one.
 5. The stretches and the markers add up exactly to the length of my axis.
 6. A position leads back to the value that's drawn there.
 7. No bar or line is drawn through a marker, and none loses a part that the axis shows.
+8. Allowing more breaks never restores a gap that was cut. If I got fewer breaks than I allowed, allowing more changes nothing.
 
 ## Other rules that a user would notice
 - Of two gaps whose widths are equal as F64s, the lower is cut first.

@@ -50,14 +50,20 @@ Each end of a piece has an `edge`: `:tip` where the bar or line really ends, `:c
 | Option | What it means |
 |-|-|
 | `length` | The axis's length, in pixels or any other unit. |
-| `max_breaks` | The most breaks to make. Keep it to what the chart needs, since each break lets the others gain more. If it allows a break in nearly every gap between single values, you may get that even with a large `min_gain`. |
-| `min_gain` | The room that each break has to gain. Any gap can be cut, even between evenly spaced values, so ask for a good part of the length. |
+| `max_breaks` | The most breaks to make. Allowing more never restores a gap that was cut, and if you got fewer than you allowed, it changes nothing. |
+| `min_gain` | The room that each break has to gain at its turn. See below for how to choose it. |
 | `marker` | The space for each marker. It's 8 unless you set it. |
 | `margin` | How much of the gap stays on each side of a marker, so that no data touches it. It's 8 unless you set it. |
 
-A break's **gain** is the length that its gap would have if that one break weren't made, less its marker and two margins. Of all the sets of breaks in which each gains at least `min_gain`, and more than nothing, the package picks the one that draws the data largest.
+Planning sorts the data, and takes 0.1 to 0.2 s for a million values, however many breaks it makes. Each mapping is a binary search of the stretches.
 
-Planning sorts the data, and takes about 0.15 s for a million values. Each mapping is a binary search of the stretches.
+## Which gaps are cut
+The gaps take turns, from the widest down. Of two that are equally wide, the lower goes first. A gap's **gain** is the length that it has at its turn, with just the earlier gaps cut, less its marker and two margins. It's cut if that gain is at least `min_gain` and more than nothing, and `max_breaks` isn't yet reached. The first gap that isn't cut ends the search.
+
+### Choosing `min_gain`
+Any gap can be cut, even between evenly spaced values, so ask for as much as the gaps that you want cut can give. For an outlier, that's a good part of the length.
+
+A run of equal idle nights needs less, because the first is measured while all the others still take up room. It gains `length * night / (highest - lowest) - marker - 2 * margin`, and each later one gains more. So set `min_gain` a little below that, and above what the gaps within a day would gain once the nights are cut. Five days from 9:00 to 17:00 span 104 hours, so on an axis of 1040 the first night gains 1040 * 16 / 104 - 24 = 136. A `min_gain` of 136 cuts all four nights, and 137 cuts none. If the first night gains nothing, use a longer axis, or a smaller marker and margin.
 
 ## What's proved
 These hold for all inputs, rounding included.

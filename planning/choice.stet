@@ -11,10 +11,8 @@ pub data Budget { spacing: Spacing, max_breaks: Size, min_gain: F64 }
 
 // Returns the gaps to cut, from lowest to highest.
 //
-// Of all the ways to cut a number of gaps, cutting the widest gives the largest scale, and the
-// largest gain for its least useful break. So only that number has to be found. A break gains more
-// once the others are made, so the search starts at the limit and puts back the narrowest gap until
-// one is worth its cut.
+// The gaps take turns, from the widest down, and the first that isn't worth its cut ends the
+// search.
 pub fn choose(survey: Survey, budget: Budget) -> List<Interval> {
   proved require are_in_order(survey.gaps, survey.extent)
 
@@ -29,47 +27,24 @@ pub fn choose(survey: Survey, budget: Budget) -> List<Interval> {
     )
   }
 
-  // The sort is stable, so the lower of two equal gaps comes first.
-  var cuts = survey.gaps.sorted_by(gap => -gap.width())
-  cuts.truncate(budget.max_breaks)
-  spec widest = cuts
-  loop {
-    invariant cuts.size <= widest.size and identical(cuts, widest[..cuts.size])
-    decreases cuts.size
-
-    in_order = cuts.sorted_by(cut => cut.low)
-    prove are_in_order(in_order, survey.extent)
-    kept = kept_width(survey.extent, in_order)
-    count = budget.count_worth_cutting(cuts, kept)
-    if count == cuts.size {
-      prove every cut in cuts { cuts[count - 1].width() <= cut.width() }
-      proof each_gains_as_much(budget, cuts, in_order, kept)
-      return in_order
-    }
-
-    // The width that's left was added up in another order, and so rounded differently. It's checked
-    // again on the width that the axis will really have.
-    cuts.truncate(count)
-  }
+  turns = survey.turns()
+  count = min(budget.count_worth_cutting(survey, turns), budget.max_breaks)
+  turns[..count].sorted_by(cut => cut.low)
 }
 
-// Puts back gaps, which go from widest to narrowest, until one is worth its cut. Returns how many
-// are left.
-fn Budget.count_worth_cutting(self, cuts: [Interval], kept_by_all: F64) -> Size {
-  claim result <= cuts.size
-  claim if 0 < result == cuts.size {
-    @is_worth_cutting(cuts[result - 1].width(), kept_by_all, result)
+// Returns the first turn whose gap isn't worth its cut. It mustn't depend on max_breaks, even by
+// rounding, or allowing more breaks could restore a gap.
+//
+// It starts with every gap cut and puts them back, since taking a huge gap away from the whole
+// would leave only rounding error.
+fn Budget.count_worth_cutting(self, survey: Survey, turns: [Interval]) -> Size {
+  var count = turns.size, kept = kept_width(survey.extent, survey.gaps)
+  for turn, gap in reverse turns {
+    if not @is_worth_cutting(gap.width(), kept, turn + 1) { count = turn }
+    kept = add_widths(kept, gap.width())
   }
 
-  var kept = kept_by_all
-  for at, narrowest in reverse cuts {
-    invariant if at == cuts.size { identical(kept, kept_by_all) }
-
-    if @is_worth_cutting(narrowest.width(), kept, at + 1) { return at + 1 }
-    kept = add_widths(kept, narrowest.width())
-  }
-
-  0
+  count
 }
 
 // Whether a gap gains enough as one of so many breaks, which leave a width of `kept` between them.

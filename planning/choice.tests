@@ -24,10 +24,11 @@ test "a break that only pays for itself isn't made" {
   expect cuts_among(List.filled_by(11, i => F64(i)), 5, 0.0) == []
 }
 
-test "breaks that each gain enough once the other is made are both made" {
+test "breaks that only gain enough once the other is made aren't made" {
   values = [0.0, 1.0, 49.0, 50.0, 99.0, 100.0]
   expect cuts_among(values, 1, 60.0) == []
-  expect cuts_among(values, 2, 60.0) == [(1.0, 49.0), (50.0, 99.0)]
+  expect cuts_among(values, 2, 60.0) == []
+  expect cuts_among(values, 2, 39.0) == [(1.0, 49.0), (50.0, 99.0)]
 }
 
 test "the lower of two equal gaps is cut" {

@@ -58,6 +58,10 @@ pub proof fn widths_only_grow(extent: Interval, cuts: [Interval], fewer: Int, mo
 // The extent reaches from the lowest occupied value to the highest.
 pub data Survey { extent: Interval, gaps: List<Interval> }
 
+// Returns the gaps from widest to narrowest. The sort is stable, so the lower of two equal gaps
+// comes first.
+pub fn Survey.turns(self) -> List<Interval> { @gaps.sorted_by(gap => -gap.width()) }
+
 // Whether the values from low to high are all within the extent, with no gap among them.
 pub spec fn Survey.leaves_whole(self, low: F64, high: F64) -> Bool {
   @extent.low <= low

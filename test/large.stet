@@ -20,7 +20,7 @@ fn main() {
   rng.shuffle(edit times)
   started = Clock.monotonic()
   length = 1_000_000.1
-  x_axis = Axis.new(times, Options { length, max_breaks: times.size, min_gain: 100.0, marker: 7.3 })
+  x_axis = Axis.new(times, Options { length, max_breaks: times.size, min_gain: 40.0, marker: 7.3 })
   Log.line("planned in {Clock.monotonic() - started}")
 
   breaks = x_axis.breaks()
@@ -55,6 +55,6 @@ fn main() {
 // Only max_breaks limits the breaks, however many there are.
 fn cut_between_ranges() {
   ranges = List.filled_by(500_000, at => Range { from: F64(at) * 1e6, to: F64(at) * 1e6 + 1.0 })
-  options = Options { length: 1e8, max_breaks: ranges.size, min_gain: 1000.0 }
+  options = Options { length: 1e8, max_breaks: ranges.size, min_gain: 175.0 }
   insist(Axis.new([], options, ranges).breaks().size == ranges.size - 1, "each gap is cut")
 }

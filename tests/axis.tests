@@ -11,7 +11,8 @@ test "an outlier's gap is cut, apart from a margin on each side" {
 }
 
 test "a protected value splits the gap that it's in" {
-  axis = Axis.new([1000.0], roomy, [Range { from: 44.0, to: 0.0 }], protected: [500.0])
+  options = Options { ..roomy, min_gain: 176.0 }
+  axis = Axis.new([1000.0], options, [Range { from: 44.0, to: 0.0 }], protected: [500.0])
   expect axis.breaks().map(cut => (cut.low, cut.high)) == [(45.0, 499.0), (501.0, 999.0)]
 }
 

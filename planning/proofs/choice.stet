@@ -14,21 +14,6 @@ pub spec fn Budget.is_met_by(self, gap: F64, kept: F64, breaks: Int) -> Bool {
   gain >= @min_gain - @spacing.length * 1e-13
 }
 
-proof fn each_gains_as_much(budget: Budget, by_width: [Interval], cuts: [Interval], kept: F64) {
-  spec count = by_width.size
-
-  require if count > 0 {
-    budget.is_worth_cutting(by_width[count - 1].width(), kept, count)
-  }
-
-  require every cut in cuts { count > 0 and by_width[count - 1].width() <= cut.width() }
-
-  claim every cut in cuts { budget.is_met_by(cut.width(), kept, count) } by {
-    prove 0.0 <= by_width[count - 1].width()
-    a_wider_gap_gains_as_much(budget, by_width[count - 1].width(), cut.width(), kept, count)
-  }
-}
-
 proof fn a_wider_gap_gains_as_much(
   budget: Budget,
   narrow: F64,
