@@ -28,24 +28,37 @@ pub fn choose(survey: Survey, budget: Budget) -> List<Interval> {
   }
 
   turns = survey.turns()
-  count = min(budget.count_worth_cutting(survey, turns), budget.max_breaks)
+  count = budget.count_worth_cutting(survey, turns)
   turns[..count].sorted_by(cut => cut.low)
 }
 
-// Returns the first turn whose gap isn't worth its cut. It mustn't depend on max_breaks, even by
-// rounding, or allowing more breaks could restore a gap.
+// Returns how many turns there are, up to max_breaks, before a gap isn't worth its cut.
 //
-// It starts with every gap cut and puts them back, since taking a huge gap away from the whole
-// would leave only rounding error.
+// It goes backward and puts gaps back, since taking a huge gap away from the whole would leave only
+// rounding error. No turn's width may depend on max_breaks, even by rounding, or allowing more
+// breaks could restore a gap. So it starts from a checkpoint.
 fn Budget.count_worth_cutting(self, survey: Survey, turns: [Interval]) -> Size {
-  var count = turns.size, kept = kept_width(survey.extent, survey.gaps)
-  for turn, gap in reverse turns {
-    if not @is_worth_cutting(gap.width(), kept, turn + 1) { count = turn }
+  var count = min(@max_breaks, turns.size)
+  var start = count
+  while not is_checkpoint(start, turns.size) { start += 1 }
+
+  var kept = 0.0
+  for turn, gap in reverse turns[..start] {
+    breaks = turn + 1
+    if is_checkpoint(breaks, turns.size) {
+      kept = kept_width(survey.extent, survey.gaps.filter(other => not gap.goes_before(other)))
+    }
+
+    if turn < count and not @is_worth_cutting(gap.width(), kept, breaks) { count = turn }
     kept = add_widths(kept, gap.width())
   }
 
   count
 }
+
+// Whether the width that so many breaks leave is measured afresh. Otherwise the rounding errors of
+// a million narrow gaps would add up in the gain of the first.
+fn is_checkpoint(breaks: Size, gaps: Size) -> Bool { breaks >= gaps or breaks.is_power_of_two() }
 
 // Whether a gap gains enough as one of so many breaks, which leave a width of `kept` between them.
 fn Budget.is_worth_cutting(self, gap: F64, kept: F64, breaks: Size) -> Bool {

@@ -5,6 +5,11 @@ pub data Interval { low: F64, high: F64 } where low.is_finite(), high.is_finite(
 
 pub fn Interval.width(self) -> F64 { @high - @low }
 
+// Whether this gap has its turn before another.
+pub fn Interval.goes_before(self, other: Interval) -> Bool {
+  @width() > other.width() or (@width() == other.width() and @low < other.low)
+}
+
 // Adds the widths of two parts of an axis. On the widest axes, rounding could make that infinite.
 pub fn add_widths(a: F64, b: F64) -> F64 { min(a + b, F64.max_value()) }
 

@@ -50,6 +50,7 @@ fn main() {
   Log.line("done in {Clock.monotonic() - started}")
 
   cut_between_ranges()
+  measure_a_gain_beside_many_gaps()
 }
 
 // Only max_breaks limits the breaks, however many there are.
@@ -57,4 +58,16 @@ fn cut_between_ranges() {
   ranges = List.filled_by(500_000, at => Range { from: F64(at) * 1e6, to: F64(at) * 1e6 + 1.0 })
   options = Options { length: 1e8, max_breaks: ranges.size, min_gain: 175.0 }
   insist(Axis.new([], options, ranges).breaks().size == ranges.size - 1, "each gap is cut")
+}
+
+// Adding up a million gaps of about 0.1 would be off by 1e-11 of their total.
+fn measure_a_gain_beside_many_gaps() {
+  var values = List.filled_by(1_000_001, at => F64(at) * 0.1)
+  values.push(200_000.0)
+
+  // The outlier's gap takes half of the axis, and so gains 176.
+  options = Options { length: 400.0, max_breaks: values.size, min_gain: 176.0 }
+  insist(Axis.new(values, options).breaks().size == 1, "a gap that gains enough is cut")
+  too_much = Options { ..options, min_gain: 176.0 + 1e-12 }
+  insist(Axis.new(values, too_much).breaks().size == 0, "one that gains less isn't")
 }
