@@ -53,3 +53,25 @@ test "equal nights are all cut if the first gains enough, and otherwise none is"
 
   expect_breaks_in(Axis.new([], Options { ..options, min_gain: 137.0 }, days), [])
 }
+
+test "a rounding error isn't left to fill the axis" {
+  values = [0.0, 0.3, 0.1 + 0.2, 1.0]
+  axis = Axis.new(values, usual)
+  expect_breaks_in(axis, [(0.1 + 0.2, 1.0)])
+  expect_positions(axis, values, [0.0, 376.0, 376.0, 400.0])
+}
+
+test "a small difference that's real may fill it" {
+  axis = Axis.new([0.0, 0.3, 0.301, 1.0], usual)
+  expect_breaks_in(axis, [(0.0, 0.3), (0.301, 1.0)])
+  expect_positions(axis, [0.3, 0.301], [24.0, 376.0])
+
+  expect_positions(Axis.new([0.0, 1e-17, 1.0], usual), [0.0, 1e-17], [0.0, 376.0])
+}
+
+test "so may a millisecond between two times" {
+  times = [1_700_000_000_000.0, 1_700_000_000_001.0, 1_700_086_400_000.0]
+  axis = Axis.new(times, usual)
+  expect_breaks_in(axis, [(times[1], times[2])])
+  expect_positions(axis, times, [0.0, 376.0, 400.0])
+}
