@@ -1,8 +1,7 @@
 # Notes
 
 ## Open questions about the spec
-- **What if cutting every gap would leave only single points?** They'd have no scale to share, so the narrowest gap is kept, however narrow it is. With two breaks, the values 0, 0.3, 0.1 + 0.2 and 1 give most of the axis to the rounding error between the middle two. The alternative is an option for the largest scale. An axis with just two values is never broken.
-- **Does a bar occupy all of its length?** No, or it could never cross a break. Give its end as a value and protect its baseline. A range is for what must stay in one piece.
+None.
 
 ## Rules that must always hold
 1. A break never hides one of my values, any part of one of my ranges, or a value that I protected.
@@ -15,6 +14,8 @@
 8. Allowing more breaks never restores a gap that was cut. If I got fewer breaks than I allowed, allowing more changes nothing.
 
 ## Other rules that a user would notice
+- A bar occupies only its end, or it could never cross a break. Give that as a value, and protect its baseline. A range is for what must stay in one piece.
+- The rule on single points only keeps gaps from being cut. If all of an axis's data is one such point, as with just 0.3 and 0.1 + 0.2, the axis has no breaks, and its lowest and highest values are still at its ends.
 - Of two gaps whose widths are equal as F64s, the lower is cut first.
 - A break hides only what's strictly between its `low` and `high`, so those two values are drawn, at the marker's edges to within their own rounding.
 - Margins are only kept beside markers. The lowest and highest values are at the very ends of the axis.

@@ -60,6 +60,11 @@ Planning sorts the data, and takes 0.1 to 0.2 s for a million values, however ma
 ## Which gaps are cut
 The gaps take turns, from the widest down. Of two that are equally wide, the lower goes first. A gap's **gain** is the length that it has at its turn, with just the earlier gaps cut, less its marker and two margins. It's cut if that gain is at least `min_gain` and more than nothing, and `max_breaks` isn't yet reached. The first gap that isn't cut ends the search.
 
+### Single points
+A gap also isn't cut if that would leave only single points, which have no scale to share, and that ends the search too. So an axis with just two values is never broken. A stretch counts as a single point if its lowest and highest data differ by no more than 1e-13 times the larger of their absolute values. Margins aren't data. The rule only decides whether to cut, and merges and moves no value. So 0, 0.3, 0.1 + 0.2 and 1 get just one break, above the middle two, which are drawn together.
+
+The package can't know which differences matter. Any larger one, such as 0.3 against 0.301, or 0 against 1e-17, is taken as real and may fill the axis: with two breaks on an axis of 400, the values 0, 0.3, 0.301 and 1 are drawn at 0, 24, 376 and 400. To prevent that, give a `Range` that has to stay whole, such as 0 to 0.3, or lower `max_breaks`, here to 1. Either keeps a wider stretch, which then sets the scale.
+
 ### Choosing `min_gain`
 Any gap can be cut, even between evenly spaced values, so ask for as much as the gaps that you want cut can give. For an outlier, that's a good part of the length.
 

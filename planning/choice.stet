@@ -3,6 +3,7 @@
 part proofs/choice
 
 import ./gaps { Interval, Survey, add_widths, are_in_order, width_of_first }
+import ./points
 import ./proofs/products { is_ordinary_length }
 import ./scale { Scale }
 import ./spacing { Spacing, distances_add_up, is_no_less_than_a_grain }
@@ -11,8 +12,8 @@ pub data Budget { spacing: Spacing, max_breaks: Size, min_gain: F64 }
 
 // Returns the gaps to cut, from lowest to highest.
 //
-// The gaps take turns, from the widest down, and the first that isn't worth its cut ends the
-// search.
+// The gaps take turns, from the widest down, and the first that isn't worth its cut, or would
+// leave only single points, ends the search.
 pub fn choose(survey: Survey, budget: Budget) -> List<Interval> {
   proved require are_in_order(survey.gaps, survey.extent)
 
@@ -28,7 +29,7 @@ pub fn choose(survey: Survey, budget: Budget) -> List<Interval> {
   }
 
   turns = survey.turns()
-  count = budget.count_worth_cutting(survey, turns)
+  count = min(budget.count_worth_cutting(survey, turns), points.most_breaks(survey, turns))
   turns[..count].sorted_by(cut => cut.low)
 }
 
@@ -64,7 +65,7 @@ fn is_checkpoint(breaks: Size, gaps: Size) -> Bool { breaks >= gaps or breaks.is
 fn Budget.is_worth_cutting(self, gap: F64, kept: F64, breaks: Size) -> Bool {
   require gap >= 0.0, breaks > 0
 
-  if not (kept > 0.0 and @spacing.fits(breaks)) { return false }
+  if not @spacing.fits(breaks) { return false }
 
   room = @spacing.distance(@spacing.room_after(breaks - 1))
   without_break = Scale { width: add_widths(kept, gap), room }

@@ -33,9 +33,9 @@ test "a marker that can't fit means no breaks" {
 test "margins that round to the same value still leave a break" {
   // Floats are 2 apart here, so each margin of 1.8 rounds to the middle of the gap of 4.
   base = 1e16
-  options = Options { length: 101.0, max_breaks: 1, min_gain: 0.0, marker: 1.0, margin: 32.0 }
-  axis = Axis.new([base, base + 2.0, base + 6.0], options)
-  expect axis.breaks() == [Break { low: base + 2.0, high: base + 6.0, start: 68.0, end: 69.0 }]
+  options = Options { length: 166.0, max_breaks: 2, min_gain: 0.0, marker: 1.0, margin: 32.0 }
+  axis = Axis.new([base + 2.0, base + 6.0], options, [Range { from: 0.0, to: 2.0 }])
+  expect axis.breaks()[1] == Break { low: base + 2.0, high: base + 6.0, start: 133.0, end: 134.0 }
 }
 
 test "data that can't be drawn is refused" {

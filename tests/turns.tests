@@ -75,3 +75,28 @@ test "so may a millisecond between two times" {
   expect_breaks_in(axis, [(times[1], times[2])])
   expect_positions(axis, times, [0.0, 376.0, 400.0])
 }
+
+test "a range or a lower max_breaks keeps a small difference small" {
+  values = [0.0, 0.3, 0.301, 1.0]
+  with_range = Axis.new(values, usual, [Range { from: 0.0, to: 0.3 }])
+  for axis in [with_range, Axis.new(values, Options { ..usual, max_breaks: 1 })] {
+    expect_positions(axis, values, [0.0, 376.0 * 0.3 / 0.301, 376.0, 400.0])
+  }
+}
+
+test "a difference of exactly 1e-13 of the larger value is a point, and no more is" {
+  sign = each(1.0, -1.0)
+  expect Axis.new([0.0, sign * (1e13 - 1.0), sign * 1e13], usual).breaks().size == 0
+  expect Axis.new([0.0, sign * (1e13 - 2.0), sign * (1e13 - 1.0)], usual).breaks().size == 1
+}
+
+test "a gap that's kept for leaving only points ends the search" {
+  // The gap of 1 would gain a little, if it had a turn.
+  options = Options { ..usual, min_gain: 0.0, marker: 1e-12, margin: 0.0 }
+  expect Axis.new([0.0, 1e13 - 1.0, 1e13], options).breaks().size == 0
+}
+
+test "values that count as one point aren't merged" {
+  values = [0.3, 0.1 + 0.2]
+  expect_positions(Axis.new(values, usual), values, [0.0, 400.0])
+}
