@@ -76,7 +76,7 @@ These hold for all inputs, rounding included.
 - `Axis.new` refuses just an option that's out of range, a number that isn't finite, an axis with nothing on it, or two values whose difference overflows. Its `Problem` is true of its arguments, and any index in it is that of a bad item. `split_bar` refuses just an end that isn't finite, and `split_line` that or an overflow.
 - An axis reaches from the lowest thing that it was given to the highest.
 - No break hides a value, any part of a range or a protected value, and each of those has a position.
-- There are never more breaks than `max_breaks`.
+- There are never more breaks than `max_breaks`. They're in the widest of the gaps that were found, and of two equal gaps the lower is cut first.
 - The stretches and markers lie end to end from 0 to `length`, so in exact numbers their lengths add up to it. No stretch ends before it starts.
 - A larger value is never drawn before a smaller one, and a later position never has a smaller value.
 - No value is drawn inside a marker, and no position leads to a hidden value.
@@ -86,10 +86,10 @@ These hold for all inputs, rounding included.
 - A piece only has a `:tip` where its bar or line ends. It's only `:cut` at an edge of a marker, and only `:clipped` at an end of an axis, and then the bar or line does go further.
 - If one axis shows all of a line's values, then along the other axis the line has just the pieces that a bar would.
 
-The prover can only bound rounding where numbers have a range. So the next three are proved for a `length` from 1e-9 to 1e9, and each to within 1e-12 times that length. The last two also need values between -1e20 and 1e20, and the data's width, less the gaps that are cut, to be from 1e-20 to 1e20.
+The prover can only bound rounding where numbers have a range. So the next three are proved for a `length` from 1e-9 to 1e9, and each to within 1e-12 times that length.
 - Each marker is as long as `marker`.
-- Each break gains at least `min_gain`.
-- In every stretch, any two values are as far apart as `scale()` says. A margin's values are rounded too, so this may also be off by the length that 1e-13 of the stretch's largest value has.
+- Each break gains at least `min_gain` at its turn, if the data's width, less the earlier gaps, is from 1e-21 to 1e40. That width is taken as the planner adds it up, and only tests check the sum.
+- In every stretch, any two values are as far apart as `scale()` says, if they're between -1e20 and 1e20, and the data's width, less the gaps that are cut, is from 1e-20 to 1e20. A margin's values are rounded too, so this may also be off by the length that 1e-13 of the stretch's largest value has.
 
 The claims are on each call, and in laws.stet. rules.stet defines their terms, and planning/proofs/ has the lemmas about rounding. Your own `stet prove` or release proves again that the package can't panic, which takes about a minute the first time. slow/importer.sh tries that, with the example above.
 

@@ -110,8 +110,13 @@ pub fn Axis.new(
     }
   }
 
-  // Each break gains the room that was asked for, to within rounding.
-  claim if succeeds and result.is_ordinary() { result.each_break_gains(options) }
+  // The gaps are cut in turn, and each gains the room that was asked for, to within rounding.
+  claim if succeeds and survey_of(values, ranges, protected) returns survey {
+    result.cuts_the_first(survey.turns())
+      and if is_ordinary_length(options.length) {
+        result.each_break_gains(survey, survey.turns(), options)
+      }
+  }
 
   // Each marker has the size that was asked for. At any size, it's only rounded up, and by no more
   // than the step between floats at the end of the axis.
@@ -147,7 +152,10 @@ fn plan(survey: Survey, options: Options) -> Axis {
   }
 
   claim if is_ordinary_length(options.length) { result.has_markers_of(options.marker) }
-  claim if result.is_ordinary() { result.each_break_gains(options) }
+  claim result.cuts_the_first(survey.turns())
+  claim if is_ordinary_length(options.length) {
+    result.each_break_gains(survey, survey.turns(), options)
+  }
 
   Options { length, max_breaks, min_gain, marker, margin } = options
   spacing = Spacing.new(length, marker, margin)
@@ -172,17 +180,26 @@ fn plan(survey: Survey, options: Options) -> Axis {
     }
   }
 
-  // The gap at each break is one that was chosen.
-  prove every at in 1..axis.stretches.size {
-    gap = layout.gap_between(axis.stretches[at - 1], axis.stretches[at])
-    if axis.is_ordinary() and gap <= 1e21 {
-      axis.gain_of(gap, options) >= min_gain - axis.tolerance()
+  // Each gap that was chosen was worth its cut, in grains.
+  spec turns = survey.turns()
+  prove every gap in cuts { axis.cuts(gap) }
+  prove every turn, gap in turns {
+    width = choice.width_at(survey, turns, turn)
+    if is_ordinary_length(length) and turn < cuts.size and 1e-21 <= width <= 1e40 {
+      options.gain_of(gap.width(), turn, width) >= min_gain - axis.tolerance()
     }
   } by {
-    spec gap = cuts[at - 1].width()
-    prove identical(gap, layout.gap_between(axis.stretches[at - 1], axis.stretches[at]))
-    if axis.is_ordinary() and gap <= 1e21 {
-      choice.gains_what_was_asked(budget, shared, gap, cuts.size, marker, margin)
+    if is_ordinary_length(length)
+        and turn < cuts.size
+        and 1e-21 <= choice.width_at(survey, turns, turn) <= 1e40 {
+      choice.gains_what_was_asked(
+        budget,
+        gap.width(),
+        choice.width_after(survey, turns, turn + 1),
+        turn,
+        marker,
+        margin,
+      )
     }
   }
 

@@ -70,16 +70,35 @@ pub spec fn Axis.has_markers_of(self, size: F64) -> Bool {
   }
 }
 
-// The length that a break's gap would have if that one break weren't made, less what it costs.
-pub spec fn Axis.gain_of(self, gap: F64, options: Options) -> F64 {
-  cost = options.marker + 2.0 * options.margin
-  room = @kept_width() * @scale()
-  gap / (@kept_width() + gap) * (room + cost) - cost
+// Whether a gap has a break in it.
+internal spec fn Axis.cuts(self, gap: Interval) -> Bool {
+  any at in 1..@stretches.size {
+    layout.is_gap_between(gap, @stretches[at - 1], @stretches[at])
+  }
 }
 
-pub spec fn Axis.each_break_gains(self, options: Options) -> Bool {
-  every at in 1..@stretches.size {
-    gap = layout.gap_between(@stretches[at - 1], @stretches[at])
-    if gap <= 1e21 { @gain_of(gap, options) >= options.min_gain - @tolerance() }
+// Whether the breaks are in the gaps whose turns come first.
+internal spec fn Axis.cuts_the_first(self, turns: [Interval]) -> Bool {
+  breaks = @stretches.size - 1
+  breaks <= turns.size and every gap in turns[..breaks] { @cuts(gap) }
+}
+
+// The length that a gap has when the earlier ones are cut and leave some width, less what it costs.
+pub spec fn Options.gain_of(self, gap: F64, earlier: Size, width: F64) -> F64 {
+  cost = @marker + 2.0 * @margin
+  gap / width * (@length - F64(earlier) * cost) - cost
+}
+
+internal spec fn Axis.each_break_gains(
+  self,
+  survey: Survey,
+  turns: [Interval],
+  options: Options,
+) -> Bool {
+  every turn, gap in turns {
+    width = choice.width_at(survey, turns, turn)
+    if turn < @stretches.size - 1 and 1e-21 <= width <= 1e40 {
+      options.gain_of(gap.width(), turn, width) >= options.min_gain - @tolerance()
+    }
   }
 }

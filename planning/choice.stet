@@ -6,7 +6,7 @@ import ./gaps { Interval, Survey, add_widths, are_in_order, width_of_first }
 import ./points
 import ./proofs/products { is_ordinary_length }
 import ./scale { Scale }
-import ./spacing { Spacing, distances_add_up, is_no_less_than_a_grain }
+import ./spacing { Spacing, distances_add_up, is_no_less_than_a_grain, leaves_no_more_room }
 
 pub data Budget { spacing: Spacing, max_breaks: Size, min_gain: F64 }
 
@@ -20,13 +20,10 @@ pub fn choose(survey: Survey, budget: Budget) -> List<Interval> {
   claim result.size <= budget.max_breaks and budget.spacing.fits(result.size)
   claim every cut in result { survey.gaps.has(cut) }
   claim are_in_order(result, survey.extent)
-  claim every cut in result {
-    budget.is_met_by(
-      cut.width(),
-      width_of_first(survey.extent, result, result.size + 1),
-      result.size,
-    )
-  }
+
+  // It cuts the gaps that go first, and each is worth its cut at its turn.
+  claim is_permutation(result, survey.turns()[..result.size])
+  claim every turn in 0..result.size { budget.is_met_at(survey, survey.turns(), turn) }
 
   turns = survey.turns()
   count = min(budget.count_worth_cutting(survey, turns), points.most_breaks(survey, turns))
@@ -39,12 +36,25 @@ pub fn choose(survey: Survey, budget: Budget) -> List<Interval> {
 // rounding error. No turn's width may depend on max_breaks, even by rounding, or allowing more
 // breaks could restore a gap. So it starts from a checkpoint.
 fn Budget.count_worth_cutting(self, survey: Survey, turns: [Interval]) -> Size {
+  proved require are_in_order(survey.gaps, survey.extent)
+
+  claim result <= @max_breaks and result <= turns.size and @spacing.fits(result)
+  claim every turn in 0..result { @is_met_at(survey, turns, turn) }
+
   var count = min(@max_breaks, turns.size)
   var start = count
-  while not is_checkpoint(start, turns.size) { start += 1 }
+  while not is_checkpoint(start, turns.size) {
+    decreases turns.size - start
+
+    start += 1
+  }
 
   var kept = 0.0
   for turn, gap in reverse turns[..start] {
+    invariant count <= @max_breaks and count <= start
+    invariant turn == start or identical(kept, width_at(survey, turns, turn))
+    invariant every later in turn..count { @is_met_at(survey, turns, later) }
+
     breaks = turn + 1
     if is_checkpoint(breaks, turns.size) {
       kept = kept_width(survey.extent, survey.gaps.filter(other => not gap.goes_before(other)))
@@ -61,9 +71,41 @@ fn Budget.count_worth_cutting(self, survey: Survey, turns: [Interval]) -> Size {
 // a million narrow gaps would add up in the gain of the first.
 fn is_checkpoint(breaks: Size, gaps: Size) -> Bool { breaks >= gaps or breaks.is_power_of_two() }
 
-// Whether a gap gains enough as one of so many breaks, which leave a width of `kept` between them.
+// The width that's left once so many gaps have been cut in turn.
+pub spec fn width_after(survey: Survey, turns: [Interval], breaks: Size) -> F64 {
+  decreases turns.size - breaks
+
+  claim if are_in_order(survey.gaps, survey.extent) { result >= 0.0 }
+
+  last = turns.get(breaks - 1) else return 0.0
+  if is_checkpoint(breaks, turns.size) {
+    cuts = survey.gaps.filter(gap => not last.goes_before(gap))
+    if are_in_order(survey.gaps, survey.extent) {
+      proof gaps.widths_only_grow(survey.extent, cuts, 0, cuts.size + 1)
+    }
+
+    width_of_first(survey.extent, cuts, cuts.size + 1)
+  } else {
+    add_widths(width_after(survey, turns, breaks + 1), turns[breaks].width())
+  }
+}
+
+// The width that's left at a gap's turn, with just the earlier gaps cut.
+pub spec fn width_at(survey: Survey, turns: [Interval], turn: Size) -> F64 {
+  gap = turns.get(turn) else return 0.0
+  add_widths(width_after(survey, turns, turn + 1), gap.width())
+}
+
+pub spec fn Budget.is_met_at(self, survey: Survey, turns: [Interval], turn: Size) -> Bool {
+  gap = turns.get(turn) else return false
+  kept = width_after(survey, turns, turn + 1)
+  gap.width() >= 0.0 and kept >= 0.0 and @is_worth_cutting(gap.width(), kept, turn + 1)
+}
+
+// Whether a gap gains enough as the last of so many breaks, which leave a width of `kept` between
+// them.
 fn Budget.is_worth_cutting(self, gap: F64, kept: F64, breaks: Size) -> Bool {
-  require gap >= 0.0, breaks > 0
+  require gap >= 0.0, kept >= 0.0, breaks > 0
 
   if not @spacing.fits(breaks) { return false }
 

@@ -65,7 +65,16 @@ pub data Survey { extent: Interval, gaps: List<Interval> }
 
 // Returns the gaps from widest to narrowest. The sort is stable, so the lower of two equal gaps
 // comes first.
-pub fn Survey.turns(self) -> List<Interval> { @gaps.sorted_by(gap => -gap.width()) }
+pub fn Survey.turns(self) -> List<Interval> {
+  claim is_permutation(result, @gaps)
+  claim if are_in_order(@gaps, @extent) {
+    every j in 0..result.size {
+      every i in 0..j { result[i].goes_before(result[j]) }
+    }
+  }
+
+  @gaps.sorted_by(gap => -gap.width())
+}
 
 // Whether the values from low to high are all within the extent, with no gap among them.
 pub spec fn Survey.leaves_whole(self, low: F64, high: F64) -> Bool {

@@ -49,9 +49,9 @@ pub spec fn lie_between(stretches: [Stretch], extent: Interval, cuts: [Interval]
   }
 }
 
-// The width of the whole gap between two stretches, with its margins.
-pub spec fn gap_between(below: Stretch, above: Stretch) -> F64 {
-  above.occupied.low - below.occupied.high
+// Whether this is the whole gap between two stretches, with its margins.
+pub spec fn is_gap_between(gap: Interval, below: Stretch, above: Stretch) -> Bool {
+  gap.low == below.occupied.high and gap.high == above.occupied.low
 }
 
 // The total width of the first so many stretches, without their margins.

@@ -87,7 +87,9 @@ pub spec fn Spacing.is_ordinary(self) -> Bool { is_ordinary_length(@length) and 
 // Whether some grains are a size that was asked for, or else fill the axis.
 pub spec fn Spacing.stands_for(self, grains: Grains, size: F64) -> Bool {
   if size >= 0.0 and grains < @total {
-    size <= 2.0 * @length and @distance(grains).is_near(size, @length * 2e-15)
+    size <= 2.0 * @length
+      and @distance(grains).is_near(size, @length * 2e-15)
+      and size <= F64(grains) * @grain() * (1.0 + 1e-15)
   }
 }
 

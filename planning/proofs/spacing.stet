@@ -93,3 +93,52 @@ pub proof fn is_the_marker_asked_for(spacing: Spacing, start: F64, end: F64, ask
 
   claim (end - start).is_near(asked, spacing.length * 1e-12)
 }
+
+// Sizes are rounded up, so however many breaks there are, they leave no more room than was asked.
+pub proof fn leaves_no_more_room(spacing: Spacing, breaks: Size, marker: F64, margin: F64) {
+  require spacing.is_ordinary(), spacing.fits(breaks), spacing.break_cost() < spacing.total
+  require marker >= 0.0, spacing.stands_for(spacing.marker, marker)
+  require margin >= 0.0, spacing.stands_for(spacing.margin, margin)
+
+  spec asked = spacing.length - F64(breaks) * (marker + 2.0 * margin)
+
+  claim -spacing.length <= asked <= spacing.length
+  claim spacing.distance(spacing.room_after(breaks)) <= asked + spacing.length * 1e-13
+
+  spec paid = breaks * spacing.break_cost()
+  prove spacing.length * 1e-16 <= spacing.grain() <= spacing.length * 3e-16
+  grains_add_up(spacing.grain(), spacing.marker, spacing.margin, marker, margin)
+  grains_multiply(spacing.grain(), breaks, spacing.break_cost(), marker + 2.0 * margin)
+  is_a_product(spacing, paid)
+  distances_add_up(spacing, paid, spacing.room_after(breaks))
+  leaves_the_rest(
+    spacing.length,
+    F64(breaks) * (marker + 2.0 * margin),
+    F64(paid) * spacing.grain(),
+    spacing.distance(paid),
+    spacing.distance(spacing.room_after(breaks)),
+  )
+}
+
+proof fn grains_add_up(grain: F64, first: Grains, second: Grains, marker: F64, margin: F64) {
+  require 1e-26 <= grain <= 1.0, first + 2 * second <= 1 << 53
+  require 0.0 <= marker <= F64(first) * grain * (1.0 + 1e-15)
+  require 0.0 <= margin <= F64(second) * grain * (1.0 + 1e-15)
+
+  claim 0.0 <= marker + 2.0 * margin <= F64(first + 2 * second) * grain * (1.0 + 5e-15) + 1e-50
+}
+
+proof fn grains_multiply(grain: F64, count: Size, grains: Grains, size: F64) {
+  require 1e-26 <= grain <= 1.0, count * grains <= 1 << 53
+  require 0.0 <= size <= F64(grains) * grain * (1.0 + 5e-15) + 1e-50
+
+  claim 0.0 <= F64(count) * size <= F64(count * grains) * grain * (1.0 + 1e-14) + 1e-30
+}
+
+proof fn leaves_the_rest(length: F64, asked: F64, product: F64, paid: F64, room: F64) {
+  require is_ordinary_length(length), 0.0 <= paid <= length, 0.0 <= room <= length
+  require 0.0 <= asked <= product * (1.0 + 1e-14) + 1e-30, 0.0 <= product <= 4.0 * length
+  require paid.is_near(product, length * 3e-16), (length - paid).is_near(room, length * 2e-15)
+
+  claim -length <= length - asked <= length and room <= (length - asked) + length * 1e-13
+}
