@@ -77,6 +77,7 @@ These hold for all inputs, rounding included.
 - An axis reaches from the lowest thing that it was given to the highest.
 - No break hides a value, any part of a range or a protected value, and each of those has a position.
 - There are never more breaks than `max_breaks`. They're in the widest of the gaps that were found, and of two equal gaps the lower is cut first.
+- Allowing more breaks never restores a gap that was cut. If you got fewer than you allowed, it cuts no other gap either.
 - The stretches and markers lie end to end from 0 to `length`, so in exact numbers their lengths add up to it. No stretch ends before it starts.
 - A larger value is never drawn before a smaller one, and a later position never has a smaller value.
 - No value is drawn inside a marker, and no position leads to a hidden value.
@@ -95,6 +96,8 @@ The claims are on each call, and in laws.stet. rules.stet defines their terms, a
 
 ## What's only tested
 - No other choice of breaks draws the data larger, and no break is made that gains nothing, both to within rounding. The proofs alone would allow an axis that's never broken. On small inputs, `Axis.new` is compared with a search of every set of gaps in exact arithmetic, at every whole `min_gain`.
+- The rule on single points, which is compared with exact arithmetic on values that are a few floats apart, at many sizes.
+- That every gap in the data is found, and that the markers and the scale stay as they were when allowing more breaks cuts nothing more.
 - The gains and the shared scale at more extreme sizes, from 2^-1000 to 2^1000.
 - At any size, a marker is never shorter than `marker`, and so never has no size. Adding up the lengths as F64s gives exactly `length`. These two are `tested claim`s, which the tests try on the axes that they plan.
 - The lowest and highest values are drawn at the very ends of the axis.

@@ -118,6 +118,11 @@ pub fn Axis.new(
       }
   }
 
+  // This is what `more_breaks_restore_no_gap` in laws.stet rests on.
+  claim if succeeds and survey_of(values, ranges, protected) returns survey {
+    if choice.choose(survey, options.budget()) returns chosen { result.cuts_just(chosen) }
+  }
+
   // Each marker has the size that was asked for. At any size, it's only rounded up, and by no more
   // than the step between floats at the end of the axis.
   claim if succeeds and is_ordinary_length(options.length) { result.has_markers_of(options.marker) }
@@ -157,9 +162,11 @@ fn plan(survey: Survey, options: Options) -> Axis {
     result.each_break_gains(survey, survey.turns(), options)
   }
 
-  Options { length, max_breaks, min_gain, marker, margin } = options
-  spacing = Spacing.new(length, marker, margin)
-  budget = Budget { spacing, max_breaks, min_gain }
+  claim if choice.choose(survey, options.budget()) returns chosen { result.cuts_just(chosen) }
+
+  Options { length, max_breaks: _, min_gain, marker, margin } = options
+  budget = options.budget()
+  spacing = budget.spacing
   cuts = choice.choose(survey, budget)
   shared = Scale {
     width: choice.kept_width(survey.extent, cuts),
@@ -204,6 +211,16 @@ fn plan(survey: Survey, options: Options) -> Axis {
   }
 
   axis
+}
+
+internal fn Options.budget(self) -> Budget {
+  proved require @make_sense()
+
+  Budget {
+    spacing: Spacing.new(@length, @marker, @margin),
+    max_breaks: @max_breaks,
+    min_gain: @min_gain,
+  }
 }
 
 fn Options.check(self) fails Problem {

@@ -28,6 +28,45 @@ pub proof fn later_positions_never_have_smaller_values(axis: Axis, earlier: F64,
   }
 }
 
+// Allowing more breaks restores no gap. If some weren't used, it cuts no other gap either.
+pub proof fn more_breaks_restore_no_gap(
+  values: [F64],
+  options: Options,
+  ranges: [Range],
+  protected: [F64],
+  max_breaks: Size,
+) {
+  require options.max_breaks <= max_breaks
+
+  spec more = Options { ..options, max_breaks }
+
+  claim if Axis.new(values, options, ranges, protected) returns before
+      and Axis.new(values, more, ranges, protected) returns after {
+    after.cuts_all_of(before)
+      and if before.stretches.size - 1 < options.max_breaks { before.cuts_all_of(after) }
+  }
+
+  if Axis.new(values, options, ranges, protected) returns before
+      and Axis.new(values, more, ranges, protected) returns after
+      and survey_of(values, ranges, protected) returns survey
+      and choice.choose(survey, options.budget()) returns few
+      and choice.choose(survey, more.budget()) returns many {
+    choice.more_breaks_only_add_cuts(survey, options.budget(), more.budget())
+    cuts_carry_over(before, few, after, many)
+    if few.size < options.max_breaks { cuts_carry_over(after, many, before, few) }
+  }
+}
+
+proof fn cuts_carry_over(axis: Axis, cuts: [Interval], other: Axis, others: [Interval]) {
+  require axis.cuts_just(cuts), other.cuts_just(others)
+  require every cut in cuts { others.has(cut) }
+
+  claim other.cuts_all_of(axis)
+
+  prove every cut in others { other.cuts(cut) }
+  prove every cut in cuts { other.cuts(cut) }
+}
+
 // In every stretch, margins included, two values are as far apart as axis.scale() says. Rounding
 // can change that by a little of the axis's length, and a little of the values' own size.
 pub proof fn stretches_share_one_scale(axis: Axis, at: Size, a: F64, b: F64) {

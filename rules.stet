@@ -77,6 +77,19 @@ internal spec fn Axis.cuts(self, gap: Interval) -> Bool {
   }
 }
 
+pub spec fn Axis.cuts_all_of(self, other: Axis) -> Bool {
+  every gap: Interval {
+    if other.cuts(gap) { @cuts(gap) }
+  }
+}
+
+// Whether the breaks are in these gaps, which go from lowest to highest, and nowhere else.
+internal spec fn Axis.cuts_just(self, chosen: [Interval]) -> Bool {
+  @stretches.size == chosen.size + 1 and every at, gap in chosen {
+    layout.is_gap_between(gap, @stretches[at], @stretches[at + 1])
+  }
+}
+
 // Whether the breaks are in the gaps whose turns come first.
 internal spec fn Axis.cuts_the_first(self, turns: [Interval]) -> Bool {
   breaks = @stretches.size - 1

@@ -25,6 +25,12 @@ pub fn choose(survey: Survey, budget: Budget) -> List<Interval> {
   claim is_permutation(result, survey.turns()[..result.size])
   claim every turn in 0..result.size { budget.is_met_at(survey, survey.turns(), turn) }
 
+  // It only stops for one of the three reasons.
+  claim result.size <= points.most_breaks(survey, survey.turns())
+  claim result.size == budget.max_breaks
+    or result.size == points.most_breaks(survey, survey.turns())
+    or not budget.is_met_at(survey, survey.turns(), result.size)
+
   turns = survey.turns()
   count = min(budget.count_worth_cutting(survey, turns), points.most_breaks(survey, turns))
   turns[..count].sorted_by(cut => cut.low)
@@ -40,6 +46,7 @@ fn Budget.count_worth_cutting(self, survey: Survey, turns: [Interval]) -> Size {
 
   claim result <= @max_breaks and result <= turns.size and @spacing.fits(result)
   claim every turn in 0..result { @is_met_at(survey, turns, turn) }
+  claim result == @max_breaks or not @is_met_at(survey, turns, result)
 
   var count = min(@max_breaks, turns.size)
   var start = count
@@ -54,6 +61,7 @@ fn Budget.count_worth_cutting(self, survey: Survey, turns: [Interval]) -> Size {
     invariant count <= @max_breaks and count <= start
     invariant turn == start or identical(kept, width_at(survey, turns, turn))
     invariant every later in turn..count { @is_met_at(survey, turns, later) }
+    invariant count == @max_breaks or not @is_met_at(survey, turns, count)
 
     breaks = turn + 1
     if is_checkpoint(breaks, turns.size) {

@@ -1,6 +1,34 @@
-// Why a gap that's worth its cut, in grains, gains enough by the sizes that were asked for.
+// Why allowing more breaks only adds cuts, and why a gap that's worth its cut, in grains, gains
+// enough by the sizes that were asked for.
 
 part of choice
+
+pub proof fn more_breaks_only_add_cuts(survey: Survey, fewer: Budget, more: Budget) {
+  require are_in_order(survey.gaps, survey.extent)
+  require fewer.max_breaks <= more.max_breaks
+  require identical(more, Budget { ..fewer, max_breaks: more.max_breaks })
+
+  claim if choose(survey, fewer) returns before and choose(survey, more) returns after {
+    before.size <= after.size
+      and (every cut in before { after.has(cut) })
+      and if before.size < fewer.max_breaks { is_permutation(before, after) }
+  }
+
+  spec turns = survey.turns()
+  prove every turn: Size {
+    fewer.is_met_at(survey, turns, turn) == more.is_met_at(survey, turns, turn)
+  }
+
+  if choose(survey, fewer) returns before and choose(survey, more) returns after {
+    prove if after.size < before.size { fewer.is_met_at(survey, turns, after.size) }
+    prove if before.size < after.size { more.is_met_at(survey, turns, before.size) }
+    prove before.size <= after.size
+    prove if before.size < fewer.max_breaks { before.size == after.size }
+    prove every cut in before { turns[..before.size].has(cut) }
+    prove every cut in turns[..before.size] { turns[..after.size].has(cut) }
+    prove every cut in turns[..after.size] { after.has(cut) }
+  }
+}
 
 // The gap's turn comes after so many earlier ones.
 pub proof fn gains_what_was_asked(
