@@ -52,6 +52,8 @@ pub proof fn more_breaks_restore_no_gap(
       and choice.choose(survey, options.budget()) returns few
       and choice.choose(survey, more.budget()) returns many {
     choice.more_breaks_only_add_cuts(survey, options.budget(), more.budget())
+
+    // The breaks are just the cuts that were chosen, so the same holds of them.
     cuts_carry_over(before, few, after, many)
     if few.size < options.max_breaks { cuts_carry_over(after, many, before, few) }
   }
@@ -63,7 +65,6 @@ proof fn cuts_carry_over(axis: Axis, cuts: [Interval], other: Axis, others: [Int
 
   claim other.cuts_all_of(axis)
 
-  prove every cut in others { other.cuts(cut) }
   prove every cut in cuts { other.cuts(cut) }
 }
 

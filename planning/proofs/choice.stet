@@ -14,18 +14,15 @@ pub proof fn more_breaks_only_add_cuts(survey: Survey, fewer: Budget, more: Budg
       and if before.size < fewer.max_breaks { is_permutation(before, after) }
   }
 
+  // Whether a gap is worth its cut doesn't depend on max_breaks.
   spec turns = survey.turns()
   prove every turn: Size {
     fewer.is_met_at(survey, turns, turn) == more.is_met_at(survey, turns, turn)
   }
 
   if choose(survey, fewer) returns before and choose(survey, more) returns after {
-    prove if after.size < before.size { fewer.is_met_at(survey, turns, after.size) }
-    prove if before.size < after.size { more.is_met_at(survey, turns, before.size) }
     prove before.size <= after.size
-    prove if before.size < fewer.max_breaks { before.size == after.size }
     prove every cut in before { turns[..before.size].has(cut) }
-    prove every cut in turns[..before.size] { turns[..after.size].has(cut) }
     prove every cut in turns[..after.size] { after.has(cut) }
   }
 }
