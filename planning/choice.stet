@@ -86,7 +86,7 @@ pub spec fn width_after(survey: Survey, turns: [Interval], breaks: Size) -> F64 
   claim if are_in_order(survey.gaps, survey.extent) { result >= 0.0 }
 
   last = turns.get(breaks - 1) else return 0.0
-  if is_checkpoint(breaks, turns.size) {
+  if breaks == turns.size or breaks.is_power_of_two() {
     cuts = survey.gaps.filter(gap => not last.goes_before(gap))
     if are_in_order(survey.gaps, survey.extent) {
       proof gaps.widths_only_grow(survey.extent, cuts, 0, cuts.size + 1)
