@@ -12,6 +12,8 @@ None.
 6. A position leads back to the value that's drawn there.
 7. No bar or line is drawn through a marker, and none loses a part that the axis shows.
 8. Allowing more breaks never restores a gap that was cut. If I got fewer breaks than I allowed, allowing more changes nothing.
+9. No two ticks are closer than my spacing, even across a marker, and none is left out unless it's too close to one that's kept. A distance that falls short by under a millionth of the spacing is enough.
+10. No tick is hidden, off the axis or inside a marker. Each is just where the axis draws its value.
 
 ## Other rules that a user would notice
 - A bar occupies only its end, or it could never cross a break. Give that as a value, and protect its baseline. A range is for what must stay in one piece.
@@ -27,3 +29,8 @@ None.
 - If both axes stop a line at the very same point, its `edge` is the x axis's.
 - A line is placed as exactly beside a huge outlier as anywhere else, unless its ends are more than 1e400 times as far apart as the data is wide.
 - Values whose difference overflows an F64, such as -1e308 and 1e308, are refused on one axis or in one line.
+- Two multiples are equally near the middle of a stretch's data if they are so in decimal, where all four numbers have at most 15 digits. So the lead of 0.1 to 0.4 is 0.2, though as floats 0.3 is a hair nearer. Longer numbers are compared exactly, as floats.
+- A multiple is wherever its rounded value is. Where floats are farther apart than the step, several multiples share a value, and make at most one tick. So an axis of just 0.3 and 0.1 + 0.2 has a tick at each.
+- A tick's value is never -0, even if that's the lone value of its stretch.
+- The limits of 1e-300 and 1e300 on a step are in the values' unit. A lead that needs too small a step fails the call, even if it wouldn't have been kept.
+- Plain numbers ignore a clock's offset. An offset or a spacing that's out of range is refused all the same, even on an axis with a single value.
