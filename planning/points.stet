@@ -21,4 +21,4 @@ fn leaves_only_points(survey: Survey, last: Interval) -> Bool {
 
 // Whether the data from low to high differs by no more than 1e-13 of its size, as if by rounding.
 // Near that limit, this product is exact, where one with 1e-13 wouldn't be.
-fn is_point(low: F64, high: F64) -> Bool { (high - low) * 1e13 <= max(low.abs(), high.abs()) }
+pub fn is_point(low: F64, high: F64) -> Bool { (high - low) * 1e13 <= max(low.abs(), high.abs()) }

@@ -1,0 +1,70 @@
+// Chooses the one tick that a stretch puts forward before all the others.
+
+import big { Integer }
+import math
+import ../planning/gaps { Interval }
+import ../planning/points { is_point }
+import ./steps { Step }
+
+pub data Lead { value: F64, step: F64 }
+
+// The steps go up to the main one. Returns none if no step has a multiple in the data.
+pub fn lead_of(data: Interval, steps: [Step]) -> Lead? {
+  // Adding 0 turns -0 into 0.
+  if is_point(data.low, data.high) { return Lead { value: data.low + 0.0, step: 0.0 } }
+
+  lead_by(try steps.last(), data) else lead_by_smaller_step(data, steps)
+}
+
+// There may be hundreds of steps to pass on the way down from the main one. So this goes up from
+// one that's narrower than the data, and is sure to have a multiple there.
+fn lead_by_smaller_step(data: Interval, steps: [Step]) -> Lead? {
+  narrower = steps.partition_point(step => step.size < data.width())
+  var lead: Lead? = none, has_just_missed = false
+  for step in steps[max(narrower - 1, 0)..] {
+    found = lead_by(step, data)
+
+    // Every step is a multiple of one of any two in a row below it, so it would miss too.
+    if found is none and has_just_missed { break }
+    has_just_missed = found is none
+    lead = found else lead
+  }
+
+  lead
+}
+
+// Returns the multiple in the data that's nearest its middle, if there's any.
+fn lead_by(step: Step, data: Interval) -> Lead? {
+  middle = data.low + data.width() / 2.0
+  below = step.round_down(middle.nextafter(-F64.infinity()))
+  above = step.round_up(middle)
+  value = match (data.low <= below <= data.high, data.low <= above <= data.high) {
+    (true, true) => if is_above_nearer(below, above, data) { above } else { below }
+    (true, false) => below
+    (false, true) => above
+    (false, false) => return none
+  }
+
+  Lead { value, step: step.size }
+}
+
+// In 0.1 to 0.4, rounding puts 0.3 a hair nearer the middle than 0.2, which mustn't break the tie.
+fn is_above_nearer(below: F64, above: F64, data: Interval) -> Bool {
+  terms = [data.low, data.high, -below, -above]
+  math.exact_dot(terms, [1.0; 4]) > 0.0 and not cancel_as_written(terms)
+}
+
+// Whether some numbers add up to 0 as decimals. An F64 only tells which decimal it stands for if
+// that has at most 15 digits.
+fn cancel_as_written(terms: [F64]) -> Bool {
+  decimals = terms.filter_map(term => term.decimal_digits())
+  if not decimals.all(((digits, _)) => digits.abs() < 1_000_000_000_000_000) { return false }
+
+  finest = decimals.map(((_, exponent)) => exponent).min() else 0
+  var total = Integer.from_int(0)
+  for (digits, exponent) in decimals {
+    total = total.add(Integer.from_int(10).pow(exponent - finest).mul_int(digits))
+  }
+
+  total.is_zero()
+}
