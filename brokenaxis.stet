@@ -1,5 +1,5 @@
-// Decides which empty stretches of a chart's axis to cut out, and maps values, bars and lines
-// across the cuts.
+// Decides which empty stretches of a chart's axis to cut out, maps values, bars and lines
+// across the cuts, and chooses ticks.
 //
 // A value is a number in the user's data. A position is a distance from the low end of the axis, in
 // pixels or whichever unit the axis's length is in.
@@ -8,7 +8,7 @@ pub module
 
 must not panic
 
-part bars, laws, lines, rules
+part bars, laws, lines, rules, ticks
 
 import ./course { Course, Unrounded }
 import ./planning/choice { Budget }
@@ -17,6 +17,9 @@ import ./planning/layout
 import ./planning/proofs/products { is_ordinary_length }
 import ./planning/scale { Scale }
 import ./planning/spacing { Spacing, is_the_marker_asked_for }
+import ./ticking/leads { lead_of }
+import ./ticking/steps { Step }
+import ./ticking/turns { is_enough, take_turns }
 
 // All of these but max_breaks are distances along the axis.
 pub data Options {
@@ -51,6 +54,10 @@ pub type Problem =
   | bad_min_gain
   | bad_marker
   | bad_margin
+  | bad_spacing
+  | bad_offset
+  | step_too_small
+  | step_too_large
 
 Problem is Shown {
   fn text(self) -> Text {
@@ -65,6 +72,10 @@ Problem is Shown {
       :bad_min_gain => "min_gain has to be 0 or more"
       :bad_marker => "marker has to be finite and more than 0"
       :bad_margin => "margin has to be finite and 0 or more"
+      :bad_spacing => "spacing has to be finite and at least a millionth of the axis's length"
+      :bad_offset => "offset has to be less than a day either way"
+      :step_too_small => "the ticks would need a step under 1e-300"
+      :step_too_large => "the ticks would need a step over 1e300"
     }
   }
 }

@@ -206,6 +206,10 @@ fn Stretch.values(self) -> Interval { Interval { low: @low, high: @high } }
 
 fn Stretch.positions(self) -> Interval { Interval { low: @start, high: @end } }
 
+// Returns a stretch's lowest and highest data. As a method, it would be offered to the package's
+// users.
+pub fn data_of(stretch: Stretch) -> Interval { stretch.occupied }
+
 // These aren't methods, because the package's users see a Stretch's methods but have no Scale.
 pub fn position_in(stretch: Stretch, value: F64, scale: Scale) -> F64 {
   claim stretch.start <= result <= stretch.end

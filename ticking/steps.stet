@@ -69,6 +69,20 @@ fn decades(digits: Digits, first: Exponent, last: Exponent, origin: Origin) -> L
   steps
 }
 
+// Returns the values of the multiples from low to high. It goes from each value to the next, since
+// beside a huge outlier, any number of multiples can have the same one.
+pub fn Step.multiples_in(self, low: F64, high: F64) -> List<F64> {
+  var values = List<F64>(), from = low
+  while from <= high {
+    value = @round_up(from)
+    if not (from <= value <= high) { break }
+    values.push(value)
+    from = value.nextafter(F64.infinity())
+  }
+
+  values
+}
+
 // So many steps from 0, a step is at most half of the distance between floats. Every float is then
 // the nearest one to some multiple, so there's no need to count them.
 const most_steps = 1 << 55

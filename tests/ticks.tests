@@ -1,0 +1,166 @@
+// Which ticks an axis has, on the owner's examples and at the limits.
+import brokenaxis { Axis, Options, Problem, Range, Tick, Unit }
+
+const usual = Options { length: 400.0, max_breaks: 2, min_gain: 100.0 }
+
+fn tick(value: F64, position: F64, step: F64, stretch: Size) -> Tick {
+  Tick { value, position, step, stretch }
+}
+
+// So many ticks from 0, in the first stretch of an axis whose scale is 8.
+fn from_zero(count: Size, step: F64) -> List<Tick> {
+  List.filled_by(count, at => tick(F64(at) * step, F64(at) * step * 8.0, step, 0))
+}
+
+fn expect_ticks(actual: [Tick], expected: [Tick]) {
+  expect actual.map(it => (it.value, it.step, it.stretch))
+    == expected.map(it => (it.value, it.step, it.stretch))
+  for at, found in actual { expect found.position.is_near(expected[at].position, 1e-6) }
+}
+
+fn with_outlier(outlier: F64) -> Axis {
+  Axis.new([12.0, 30.0, 47.0, outlier], Options { ..usual, min_gain: 200.0 }, protected: [0.0])
+}
+
+test "the step is the smallest that's long enough, and an outlier gets a tick of its own" {
+  axis = with_outlier(943.0)
+  expect_ticks(axis.ticks(40.0), from_zero(10, 5.0) + [tick(943.0, 400.0, 0.0, 1)])
+  expect_ticks(axis.ticks(41.0), from_zero(5, 10.0) + [tick(943.0, 400.0, 0.0, 1)])
+  expect_ticks(axis.ticks(1000.0), from_zero(1, 200.0))
+}
+
+test "a huge outlier gets just one" {
+  outlier = each(1e20, 1e300, F64.max_value())
+  expect_ticks(
+    with_outlier(outlier).ticks(41.0),
+    from_zero(5, 10.0) + [tick(outlier, 400.0, 0.0, 1)],
+  )
+}
+
+test "a stretch with no multiple of the main step leads with a smaller one" {
+  axis = Axis.new([], usual, [Range { from: 0.0, to: 44.0 }, Range { from: 941.0, to: 944.0 }])
+  expect_ticks(axis.ticks(40.0), from_zero(9, 5.0) + [tick(942.0, 384.0, 2.0, 1)])
+  expect_ticks(axis.ticks(20.0), from_zero(10, 5.0) + [tick(942.0, 384.0, 2.0, 1)])
+}
+
+fn two_outliers() -> Axis {
+  Axis.new([500.0, 940.0], usual, [Range { from: 0.0, to: 44.0 }])
+}
+
+test "the highest lead goes before the others, and they go before the multiples" {
+  highest = tick(940.0, 400.0, 0.0, 2)
+  expect_ticks(two_outliers().ticks(40.0), from_zero(10, 5.0) + [highest])
+  expect_ticks(
+    two_outliers().ticks(20.0),
+    from_zero(9, 5.0) + [tick(500.0, 376.0, 0.0, 1), highest],
+  )
+}
+
+test "values are the nearest floats to their decimals" {
+  ticks = Axis.new([-0.2, 0.7], Options { ..usual, length: 450.0 }).ticks(50.0)
+  values = [-0.2, -0.1, 0.0, 0.1, 0.2, 0.3, 0.4, 0.5, 0.6, 0.7]
+  expect_ticks(ticks, List.filled_by(10, at => tick(values[at], 50.0 * F64(at), 0.1, 0)))
+  expect ticks[2].value.bits() == 0
+}
+
+// 9:00 on the first of the working days, on a clock that's 19800 seconds ahead of UTC.
+const first_morning = 1_799_033_400.0
+
+fn working_days(second: F64) -> Axis {
+  ranges = [
+    Range { from: 1_799_033_400.0 * second, to: 1_799_062_200.0 * second },
+    Range { from: 1_799_119_800.0 * second, to: 1_799_148_600.0 * second },
+    Range { from: 1_799_206_200.0 * second, to: 1_799_235_000.0 * second },
+  ]
+
+  Axis.new([], Options { ..usual, length: 624.0 }, ranges)
+}
+
+test "times are round on the user's clock, in seconds or milliseconds" {
+  (unit, second) = each((Unit.seconds, 1.0), (Unit.milliseconds, 1000.0))
+  expected = List.filled_by(9, at => {
+    time = first_morning + F64(at / 3 * 86_400 + at % 3 * 10_800)
+    tick(time * second, 72.0 * F64(at), 10_800.0 * second, at / 3)
+  })
+
+  expect_ticks(working_days(second).ticks(60.0, unit, offset: 19_800), expected)
+  expect expected[8].value == 1_799_227_800.0 * second
+}
+
+test "days with no midnight lead with their noons" {
+  noons = [tick(1_799_044_200.0, 72.0, 43_200.0, 0), tick(1_799_217_000.0, 504.0, 43_200.0, 2)]
+  expect_ticks(working_days(1.0).ticks(400.0, :seconds, offset: 19_800), noons)
+}
+
+test "with no offset, times are round in UTC" {
+  positions = [60.0, 132.0, 276.0, 348.0, 492.0, 564.0]
+  expected = List.filled_by(6, at => {
+    tick(1_799_042_400.0 + F64(at / 2 * 86_400 + at % 2 * 10_800), positions[at], 10_800.0, at / 2)
+  })
+
+  expect_ticks(working_days(1.0).ticks(60.0, :seconds), expected)
+}
+
+test "plain numbers ignore an offset" {
+  expect two_outliers().ticks(40.0, offset: 3) == two_outliers().ticks(40.0)
+}
+
+test "a single value has just its lead, and needs no step" {
+  value = each(7.0, 5e-324, 1e308)
+  ticks = Axis.new([value], usual).ticks(each(50.0, 1e308), each(Unit.all))
+  expect_ticks(ticks, [tick(value, 200.0, 0.0, 0)])
+}
+
+test "two floats in a row have a tick each, if they fill the axis" {
+  ticks = Axis.new([0.3, 0.1 + 0.2], usual).ticks(50.0)
+  expect_ticks(ticks, [tick(0.3, 0.0, 0.0, 0), tick(0.1 + 0.2, 400.0, 1e-17, 0)])
+}
+
+test "a step that falls short by under a millionth is long enough" {
+  axis = Axis.new([0.0, 1.0], Options { ..usual, length: 999_999.0 })
+  expect axis.ticks(999_999.999).map(it => it.step) == [1.0, 1.0]
+  expect axis.ticks(1e6).map(it => it.step) == [2.0]
+}
+
+test "a spacing has to be finite, and at least a millionth of the length" {
+  axis = each(two_outliers(), Axis.new([7.0], usual))
+  expect axis.ticks(each(0.0, -1.0, 0.0003, F64.infinity(), F64.nan())) fails :bad_spacing
+}
+
+expect Axis.new([7.0], usual).ticks(0.0004).size == 1
+expect Axis.new([0.0, 1.0], Options { ..usual, length: 1e-320 }).ticks(0.0) fails :bad_spacing
+
+test "an offset has to be less than a day" {
+  (unit, sign) = (each(Unit.all), each(1, -1))
+  expect two_outliers().ticks(40.0, unit, sign * each(86_400, Int.max_value())) fails :bad_offset
+  expect two_outliers().ticks(40.0, unit, sign * 86_399).size > 0
+}
+
+test "the main step has to be from 1e-300 to 1e300" {
+  tiny = Axis.new([0.0, 4e-300], usual)
+  expect tiny.ticks(51.0, each(Unit.all))[0].step == 1e-300
+  expect tiny.ticks(50.0, each(Unit.all)) fails :step_too_small
+
+  huge = Axis.new([0.0, 4e300], usual)
+  expect huge.ticks(100.0)[0].step == 1e300
+  expect huge.ticks(101.0) fails :step_too_large
+  expect huge.ticks(86.4, :seconds)[0].step == 8.64e299
+  expect huge.ticks(87.0, :seconds) fails :step_too_large
+}
+
+test "so does a lead's" {
+  expect Axis.new([1.1e-300, 1.9e-300], usual).ticks(1000.0) fails :step_too_small
+}
+
+test "the step is right where the scale or a step's length would overflow" {
+  expect Axis.new([0.0, 1e-100], Options { ..usual, length: 1e300 }).ticks(5e299)[0].step == 5e-101
+  expect Axis.new([0.0, 1e10], Options { ..usual, length: 1e10 }).ticks(5e299)[0].step == 5e299
+}
+
+test "each problem with ticks says what's wrong" {
+  expect "{Problem.bad_spacing}"
+    == "spacing has to be finite and at least a millionth of the axis's length"
+  expect "{Problem.bad_offset}" == "offset has to be less than a day either way"
+  expect "{Problem.step_too_small}" == "the ticks would need a step under 1e-300"
+  expect "{Problem.step_too_large}" == "the ticks would need a step over 1e300"
+}
