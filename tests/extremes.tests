@@ -1,5 +1,5 @@
 // The rules that hold exactly, on floats from the smallest to the largest.
-import brokenaxis { Axis, Options, Point, split_line }
+import brokenaxis { Axis, Options, Point, Unit, split_line }
 import ./samples { Digits, Few }
 
 table Magnitude | unit: F64 {
@@ -55,4 +55,48 @@ test "floats of any size keep their data, their order and their total" (
   pieces = split_line(axis, axis, Point { x: values[0], y: stray.value() }, top)
   expect pieces.last() is some(last) and last.to.edge is :tip
   expect pieces.last()?.to.x == positions[4] and pieces.last()?.to.y == positions[4]
+}
+
+test "among floats of any size, ticks are shown, apart, and leave no stretch without one nearby" (
+  data: [Odd; 5],
+  size: Magnitude,
+  margin: Few,
+  max_breaks: Few,
+  portion: Portion,
+  unit: Unit,
+  offset: Digits,
+) {
+  values = data.map(odd => odd.value())
+  options = Options {
+    length: 101.0 * size.unit,
+    max_breaks,
+    min_gain: 0.0,
+    marker: size.unit,
+    margin: F64(margin) * size.unit,
+  }
+
+  axis = Axis.new(values, options)
+  spacing = F64(portion) * size.unit
+  ticks = axis.ticks(spacing, unit, offset * 871) catch problem {
+    // Only data that's near one of the limits on a step can need one beyond it.
+    expect match problem {
+      :step_too_small => values.any(value => 0.0 < value.abs() < 1e-300)
+      :step_too_large => values.any(value => value.abs() > 1e300)
+      else => false
+    }
+
+    return
+  }
+
+  for at, tick in ticks {
+    stretch = axis.stretches[tick.stretch]
+    expect axis.position_of(tick.value) == tick.position
+      and stretch.low <= tick.value <= stretch.high
+    expect at == 0 or tick.position - ticks[at - 1].position >= spacing * 0.999_999
+  }
+
+  expect ticks[0].stretch == 0
+  for stretch in axis.stretches {
+    expect ticks.any(tick => stretch.start - spacing <= tick.position <= stretch.end + spacing)
+  }
 }

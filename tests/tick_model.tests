@@ -1,0 +1,129 @@
+// Compares the ticks with a slow model of the rules in README.md. It works in whole numbers of a
+// small quantum, tries every step and every multiple, and measures each tick against all the
+// others.
+import brokenaxis { Axis, Options, Range, Tick, Unit }
+import ./samples { Digits, Few, Tenths }
+
+// A quantum is 10^exponent in the values' unit. For times, it's a microsecond.
+table Kind     | unit: Unit    | exponent: Int {
+  fractions    | :numbers      | -6
+  tiny         | :numbers      | -290
+  huge         | :numbers      | 280
+  seconds      | :seconds      | -6
+  milliseconds | :milliseconds | -3
+}
+
+const second = 1_000_000
+
+fn Kind.value(self, quanta: Int) -> F64 { F64.from_decimal(quanta, @exponent) }
+
+fn round_numbers(decades: Int) -> List<Int> {
+  List.filled_by(3 * decades, at => [1, 2, 5][at % 3] * 10.pow(at / 3))
+}
+
+fn Kind.steps(self) -> List<Int> {
+  if @unit is :numbers { return round_numbers(18) }
+
+  on_a_dial: List<Int> = [1, 2, 5, 10, 15, 30]
+  hours: List<Int> = [1, 2, 3, 6, 12]
+  round_numbers(6)
+    + on_a_dial.map(count => count * second)
+    + on_a_dial.map(count => count * 60 * second)
+    + hours.map(count => count * 3600 * second)
+    + round_numbers(7).map(count => count * 86_400 * second)
+}
+
+// A range that starts at a round number, or a little way from one.
+data Item { start: Digits, remoteness: Few, nudge: Digits, width: Few }
+
+type Offset = Int where -86_399 <= it <= 86_399
+type Power = Int where 4 <= it <= 9
+
+data Case {
+  kind: Kind,
+  offset: Offset,
+  power: Power,
+  items: [Item; 5],
+  count: Few,
+  max_breaks: Few,
+  margin: Few,
+}
+
+fn Case.spans(self) -> List<(Int, Int)> {
+  @items[..min(@count + 1, 5)].map(item => {
+    low = (item.start * 10.pow(item.remoteness / 2) + item.nudge) * 10.pow(@power)
+    (low, low + item.width * item.width * 10.pow(@power))
+  })
+}
+
+fn Case.axis(self) -> Axis {
+  ranges = @spans().map(((low, high)) => Range { from: @kind.value(low), to: @kind.value(high) })
+  margin = 4.0 * F64(@margin)
+  Axis.new([], Options { length: 400.0, max_breaks: @max_breaks, min_gain: 1.0, margin }, ranges)
+}
+
+// Returns the multiples of a step from low to high.
+fn Case.multiples(self, step: Int, low: Int, high: Int) -> List<Int> {
+  ahead = if @kind.unit is :numbers { 0 } else { @offset * second }
+  first = (low + ahead).ceil_div(step)
+  count = max((high + ahead).floor_div(step) - first + 1, 0)
+  List.filled_by(count, at => (first + at) * step - ahead)
+}
+
+// Returns a lead and its step.
+fn Case.lead(self, low: Int, high: Int, main: Int) -> (Int, Int) {
+  if low == high { return (low, 0) }
+  for step in @kind.steps().filter(step => step <= main).reversed() {
+    if @multiples(step, low, high).min_by(at => ((2 * at - low - high).abs(), at)) is some(lead) {
+      return (lead, step)
+    }
+  }
+
+  panic("a quantum always has a multiple")
+}
+
+fn reaches(distance: F64, spacing: F64) -> Bool { distance > spacing - spacing / 1e6 }
+
+fn Case.ticks_by_the_rules(self, axis: Axis, spacing: F64) -> List<Tick> {
+  main = @kind.steps().first_where(step => reaches(@kind.value(step) * axis.scale(), spacing))
+    else panic("no step is long enough")
+
+  var leads = List<(Int, Int, Size)>(), others = List<(Int, Int, Size)>()
+  for at, stretch in axis.stretches {
+    data = @spans().filter(span => stretch.low <= @kind.value(span.0) <= stretch.high)
+    low = data.map(span => span.0).min() else panic("no data")
+    high = data.map(span => span.1).max() else panic("no data")
+    (lead, step) = @lead(low, high, main)
+    leads.push((lead, step, at))
+
+    // A single value needs no step. Otherwise a margin is less than 100 steps wide.
+    if axis.low() == axis.high() { continue }
+    reach = main * 100
+    for multiple in @multiples(main, low - reach, high + reach) {
+      if multiple != lead and stretch.low <= @kind.value(multiple) <= stretch.high {
+        others.push((multiple, main, at))
+      }
+    }
+  }
+
+  if leads.size > 2 { leads.insert(1, leads.pop() else panic("no lead")) }
+
+  var kept = List<Tick>()
+  for (quanta, step, stretch) in leads + others {
+    value = @kind.value(quanta)
+    position = axis.position_of(value) else panic("{value} is hidden")
+    if kept.all(other => reaches((other.position - position).abs(), spacing)) {
+      kept.push(Tick { value, position, step: @kind.value(step), stretch })
+    }
+  }
+
+  kept.sorted_by(tick => tick.value)
+}
+
+test "the ticks are those that the rules give" (case: Case, more_spacing: Tenths) {
+  axis = case.axis()
+  for spacing in [2.0, 9.5, 20.0, 40.0, 77.0, 1000.0, 3.0 + F64(more_spacing)] {
+    expect axis.ticks(spacing, case.kind.unit, case.offset)
+      == case.ticks_by_the_rules(axis, spacing)
+  }
+}
