@@ -13,24 +13,18 @@ pub fn lead_of(data: Interval, steps: [Step]) -> Lead? {
   // Adding 0 turns -0 into 0.
   if is_point(data.low, data.high) { return Lead { value: data.low + 0.0, step: 0.0 } }
 
-  lead_by(try steps.last(), data) else lead_by_smaller_step(data, steps)
+  lead_by(try steps.last(), data) else lead_by(try largest_that_hits(data, steps), data)
 }
 
-// There may be hundreds of steps to pass on the way down from the main one. So this goes up from
-// one that's narrower than the data, and is sure to have a multiple there.
-fn lead_by_smaller_step(data: Interval, steps: [Step]) -> Lead? {
-  narrower = steps.partition_point(step => step.size < data.width())
-  var lead: Lead? = none, has_just_missed = false
-  for step in steps[max(narrower - 1, 0)..] {
-    found = lead_by(step, data)
-
-    // Every step is a multiple of one of any two in a row below it, so it would miss too.
-    if found is none and has_just_missed { break }
-    has_just_missed = found is none
-    lead = found else lead
-  }
-
-  lead
+// Returns the largest step that has a multiple in the data. There may be hundreds to choose from.
+//
+// One step can miss the data while the next doesn't, as 2 and 5 do with 15. But if two in a row
+// miss it, so do all the larger ones, since each is a multiple of one of those two.
+fn largest_that_hits(data: Interval, steps: [Step]) -> Step? {
+  hits = steps.size.partition_point(
+    at => steps[at..].first_items(2).any(step => step.round_up(data.low) <= data.high)
+  )
+  steps[..hits].last()
 }
 
 // Returns the multiple in the data that's nearest its middle, if there's any.

@@ -114,7 +114,11 @@ fn Step.multiple(self, count: Int) -> F64 {
 // Returns none if the multiple has more digits than an Int holds.
 fn Step.short_multiple(self, count: Int) -> F64? {
   digits = try count.checked_mul(@digits)
-  if @origin == 0 { return F64.from_decimal(digits, @exponent) }
+  if digits == 0 { return F64(@origin) }
+
+  // A multiple of 1e27 is at least 2^27 from any midpoint between floats. An origin is less than
+  // that, so it can't change how the multiple rounds.
+  if @origin == 0 or @exponent >= 27 { return F64.from_decimal(digits, @exponent) }
 
   past_origin = try digits.checked_mul(try 10.checked_pow(@exponent))
   F64(try past_origin.checked_add(@origin))
