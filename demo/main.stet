@@ -35,8 +35,12 @@ fn bar_chart(max_breaks: Size) -> Html {
     shapes.push(label(middle, height + 16.0, "middle", day))
   }
 
-  "{y_guides(axis, [0.0, 20.0, 40.0, 500.0, 940.0])}{shapes}"
+  "{y_guides(axis)}{shapes}"
 }
+
+// Times are in seconds. This is the start of 4 January 2027, in UTC.
+const monday = 1_799_020_800.0
+const hour = 3600.0
 
 // The requests in each half hour from 9:00 to 15:00, on three days.
 const requests: List<List<F64>> = [
@@ -48,9 +52,11 @@ const requests: List<List<F64>> = [
 fn line_chart(max_breaks: Size) -> Html {
   var points = List<Point>(), open_hours = List<Range>()
   for day, counts in requests {
-    opens = 24.0 * F64(day) + 9.0
-    open_hours.push(Range { from: opens, to: opens + 6.0 })
-    for at, count in counts { points.push(Point { x: opens + F64(at) / 2.0, y: count }) }
+    opens = monday + (24.0 * F64(day) + 9.0) * hour
+    open_hours.push(Range { from: opens, to: opens + 6.0 * hour })
+    for at, count in counts {
+      points.push(Point { x: opens + F64(at) * hour / 2.0, y: count })
+    }
   }
 
   across = Options { length: width, max_breaks, min_gain: width / 4.0 }
@@ -67,21 +73,16 @@ fn line_chart(max_breaks: Size) -> Html {
     }
   }
 
-  noons = [(12.0, "Mon noon"), (36.0, "Tue noon"), (60.0, "Wed noon")]
-  "{y_guides(y_axis, [0.0, 20.0, 40.0, 300.0, 610.0])}{x_guides(x_axis, noons)}{shapes}"
+  "{y_guides(y_axis)}{x_guides(x_axis)}{shapes}"
 }
 
-// Draws the ticks that aren't hidden or crowded, and a band across the chart for each break.
-fn y_guides(axis: Axis, ticks: [F64]) -> Html {
-  var shapes = List<Html>(), free_from = 0.0
-  for tick in ticks {
-    position = axis.position_of(tick) else continue
-    if position < free_from { continue }
-    free_from = position + 14.0
-    shapes.push(
-      "<line x2='{width}' y1='{flipped(position)}' y2='{flipped(position)}' stroke='#ddd'/>"
-    )
-    shapes.push(label(-8.0, flipped(position) + 4.0, "end", "{tick}"))
+// Draws the ticks, and a band across the chart for each break.
+fn y_guides(axis: Axis) -> Html {
+  var shapes = List<Html>()
+  for tick in axis.ticks(24.0) {
+    y = flipped(tick.position)
+    shapes.push("<line x2='{width}' y1='{y}' y2='{y}' stroke='#ddd'/>")
+    shapes.push(label(-8.0, y + 4.0, "end", "{tick.value}"))
   }
 
   for cut in axis.breaks() {
@@ -91,11 +92,10 @@ fn y_guides(axis: Axis, ticks: [F64]) -> Html {
   "{shapes}"
 }
 
-fn x_guides(axis: Axis, ticks: [(F64, Str)]) -> Html {
+fn x_guides(axis: Axis) -> Html {
   var shapes = List<Html>()
-  for (tick, name) in ticks {
-    position = axis.position_of(tick) else continue
-    shapes.push(label(position, height + 16.0, "middle", name))
+  for tick in axis.ticks(70.0, :seconds) {
+    shapes.push(label(tick.position, height + 16.0, "middle", day_and_time(tick.value)))
   }
 
   for cut in axis.breaks() {
@@ -103,6 +103,12 @@ fn x_guides(axis: Axis, ticks: [(F64, Str)]) -> Html {
   }
 
   "{shapes}"
+}
+
+fn day_and_time(time: F64) -> Text {
+  minutes = ((time - monday) / 60.0).to_int() else panic("{time} isn't a time")
+  day = ["Mon", "Tue", "Wed"][minutes / (24 * 60)]
+  "{day} {minutes / 60 % 24}:{(minutes % 60).zero_pad(2)}"
 }
 
 fn band(x: F64, y: F64, across: F64, down: F64) -> Html {
