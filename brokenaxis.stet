@@ -8,7 +8,7 @@ pub module
 
 must not panic
 
-part bars, laws, lines, rules, ticks
+part bars, laws, lines, rules, tick_rules, ticks
 
 import ./course { Course, Unrounded }
 import ./planning/choice { Budget }
@@ -19,7 +19,7 @@ import ./planning/scale { Scale }
 import ./planning/spacing { Spacing, is_the_marker_asked_for }
 import ./ticking/leads { lead_of }
 import ./ticking/steps { Step }
-import ./ticking/turns { is_enough, take_turns }
+import ./ticking/turns { are_spaced, crowd, is_enough, take_turns }
 
 // All of these but max_breaks are distances along the axis.
 pub data Options {

@@ -13,16 +13,77 @@ pub type Unit = steps.Unit
 // axis. Times are round on a clock that's `offset` seconds ahead of UTC.
 pub fn Axis.ticks(self, spacing: F64, unit: Unit = :numbers, offset: Int = 0) -> List<Tick>
     fails Problem {
+  // It refuses every bad argument, and otherwise only a step that's out of range.
+  claim (fails :bad_spacing) == not @allows_spacing(spacing)
+  claim (fails :bad_offset) == (@allows_spacing(spacing) and offset.abs() >= 86_400)
+  claim if fails problem {
+    problem is :bad_spacing | :bad_offset
+      or (problem is :step_too_small | :step_too_large and @low() < @high())
+  }
+
+  // No tick is hidden, off the axis or inside a marker.
+  claim if succeeds {
+    every tick in result {
+      @draws(tick)
+        and @position_of(tick.value) == tick.position
+        and @is_kept(tick.position, tick.position)
+    }
+  }
+
+  // They go from lowest to highest, and no two are too close, even across a marker.
+  claim if succeeds { values_rise(result) and are_spaced(result, spacing) }
+
+  // None is left out unless it's too close to one that's kept.
+  claim if succeeds and @candidates(spacing, unit, offset) returns found {
+    every tick in found.leads + found.multiples { crowd(result, tick.position, spacing) }
+  }
+
+  // So no stretch is without a tick, unless another's is too close to it.
+  claim if succeeds { result.size > 0 and result[0].stretch == 0 }
+  claim if succeeds {
+    every stretch in @stretches {
+      any position: F64 {
+        stretch.start <= position <= stretch.end and crowd(result, position, spacing)
+      }
+    }
+  }
+
+  found = @candidates(spacing, unit, offset)
+  proof values_order_the_positions(self, found.leads)
+  proof values_order_the_positions(self, found.multiples)
+  ticks = take_turns(found.leads, found.multiples, spacing)
+
+  prove every tick in ticks { @draws(tick) }
+  proof are_where_their_values_are(self, ticks)
+  proof positions_order_the_values(self, ticks, spacing)
+  prove every at, stretch in @stretches {
+    stretch.start <= found.leads[at].position <= stretch.end
+      and crowd(ticks, found.leads[at].position, spacing)
+  }
+
+  ticks
+}
+
+// A lead for each stretch, and the multiples of the main step that the axis shows.
+internal data Candidates { leads: List<Tick>, multiples: List<Tick> }
+
+internal fn Axis.candidates(self, spacing: F64, unit: Unit, offset: Int) -> Candidates
+    fails Problem {
+  claim if succeeds { @has_one_in_each_stretch(result.leads) }
+  claim if succeeds {
+    @draws_in_order(result.leads) and @draws_in_order(result.multiples)
+  }
+
   // The millionth can round to 0.
   if not (spacing.is_finite() and spacing > 0.0 and spacing >= @length / 1e6) { fail :bad_spacing }
   clock = steps.Offset.of(offset) else fail :bad_offset
 
   // A single value has no scale to measure a step by.
-  if @low() == @high() { return @leads([]) }
+  if @low() == @high() { return Candidates { leads: @leads([]), multiples: [] } }
 
   all_steps = steps.all_of(unit, clock)
   main = @main_step(all_steps, spacing)
-  take_turns(@leads(all_steps[..=main]), @multiples_of(all_steps[main]), spacing)
+  Candidates { leads: @leads(all_steps[..=main]), multiples: @multiples_of(all_steps[main]) }
 }
 
 // Returns the index of the smallest step that's long enough.
@@ -41,6 +102,9 @@ fn Axis.length_of(self, step: F64) -> F64 {
 
 // The steps go up to the main one.
 fn Axis.leads(self, usable: [Step]) -> List<Tick> fails Problem {
+  claim if succeeds { @has_one_in_each_stretch(result) and @draws_in_order(result) }
+  claim if fails problem { problem is :step_too_small and @low() < @high() }
+
   var ticks = List<Tick>()
   for at, stretch in @stretches {
     lead = lead_of(layout.data_of(stretch), usable) else fail :step_too_small
@@ -51,11 +115,15 @@ fn Axis.leads(self, usable: [Step]) -> List<Tick> fails Problem {
 }
 
 fn Axis.multiples_of(self, step: Step) -> List<Tick> {
+  claim @draws_in_order(result)
+
   var ticks = List<Tick>()
   for at, stretch in @stretches {
-    for value in step.multiples_in(stretch.low, stretch.high) {
-      ticks.push(@tick_at(value, step.size, at))
-    }
+    invariant @draws_in_order(ticks) and every tick in ticks { tick.stretch < at }
+
+    ticks.append(
+      step.multiples_in(stretch.low, stretch.high).map(value => @tick_at(value, step.size, at))
+    )
   }
 
   ticks

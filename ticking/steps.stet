@@ -72,8 +72,23 @@ fn decades(digits: Digits, first: Exponent, last: Exponent, origin: Origin) -> L
 // Returns the values of the multiples from low to high. It goes from each value to the next, since
 // beside a huge outlier, any number of multiples can have the same one.
 pub fn Step.multiples_in(self, low: F64, high: F64) -> List<F64> {
+  require high.is_finite()
+
+  claim every value in result { low <= value <= high }
+  claim every j in 0..result.size {
+    every i in 0..j { result[i] < result[j] }
+  }
+
   var values = List<F64>(), from = low
   while from <= high {
+    invariant identical(from, low) or low <= from
+    invariant every value in values { low <= value <= high and value < from }
+    invariant every j in 0..values.size {
+      every i in 0..j { values[i] < values[j] }
+    }
+
+    decreases F64.infinity().ordered_bits() - from.ordered_bits()
+
     value = @round_up(from)
     if not (from <= value <= high) { break }
     values.push(value)

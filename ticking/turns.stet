@@ -1,5 +1,7 @@
 // Decides which ticks are kept, when some are too close together.
 
+part proofs/turns
+
 // The step is 0 for a tick that marks a single point. The stretch is an index in `axis.stretches`.
 pub data Tick { value: F64, position: F64, step: F64, stretch: Size }
 
@@ -8,6 +10,14 @@ pub fn is_enough(distance: F64, spacing: F64) -> Bool { (spacing - distance) * 1
 
 // Returns the ticks that are kept. All three lists go from lowest to highest.
 pub fn take_turns(leads: [Tick], multiples: [Tick], spacing: F64) -> List<Tick> {
+  proved require 0.0 < spacing < F64.infinity(), go_upward(leads), go_upward(multiples)
+
+  claim are_spaced(result, spacing)
+  claim every tick in result { is_among(tick, leads) or is_among(tick, multiples) }
+  claim every lead in leads { crowd(result, lead.position, spacing) }
+  claim every multiple in multiples { crowd(result, multiple.position, spacing) }
+  claim if leads.size > 0 { is_among(leads[0], result) }
+
   ends = fill_in(leads.first_items(1), leads.last_items(1), spacing)
   fill_in(fill_in(ends, leads, spacing), multiples, spacing)
 }
@@ -15,12 +25,37 @@ pub fn take_turns(leads: [Tick], multiples: [Tick], spacing: F64) -> List<Tick> 
 // Gives each candidate a turn among the ticks that are already kept. One that has had its turn
 // before can only lose again, or be too close to itself.
 fn fill_in(kept: [Tick], candidates: [Tick], spacing: F64) -> List<Tick> {
+  proved require 0.0 < spacing < F64.infinity(), go_upward(kept), go_upward(candidates)
+  proved require are_spaced(kept, spacing)
+
+  claim go_upward(result) and are_spaced(result, spacing)
+  claim every tick in kept { is_among(tick, result) }
+  claim every tick in result { is_among(tick, kept) or is_among(tick, candidates) }
+  claim every candidate in candidates { crowd(result, candidate.position, spacing) }
+
+  proof farther_is_still_enough(spacing)
   var ticks = List<Tick>(), next = 0
-  for candidate in candidates {
-    while next < kept.size and kept[next].position <= candidate.position {
-      ticks.push(kept[next])
-      next += 1
+  for at, candidate in candidates {
+    // The ticks so far have room, and come before all that's still to be merged.
+    invariant 0 <= next <= kept.size and go_upward(ticks) and are_spaced(ticks, spacing)
+    invariant every tick in ticks {
+      every k in next..kept.size { is_well_past(tick.position, kept[k].position, spacing) }
     }
+
+    invariant every tick in ticks {
+      every c in at..candidates.size { tick.position <= candidates[c].position }
+    }
+
+    // Nothing has been made up, or dropped without a reason.
+    invariant every tick in ticks { is_among(tick, kept) or is_among(tick, candidates) }
+    invariant every k in 0..next { is_among(kept[k], ticks) }
+    invariant every c in 0..at {
+      crowd(ticks, candidates[c].position, spacing) or crowd(kept, candidates[c].position, spacing)
+    }
+
+    passed = next + kept[next..].partition_point(tick => tick.position <= candidate.position)
+    ticks.extend(kept[next..passed])
+    next = passed
 
     if ticks.last() is some(below) and not have_room(below, candidate, spacing) { continue }
     if kept.get(next) is some(above) and not have_room(candidate, above, spacing) { continue }
@@ -32,5 +67,7 @@ fn fill_in(kept: [Tick], candidates: [Tick], spacing: F64) -> List<Tick> {
 }
 
 fn have_room(lower: Tick, higher: Tick, spacing: F64) -> Bool {
+  claim result == is_well_past(lower.position, higher.position, spacing)
+
   is_enough(higher.position - lower.position, spacing)
 }
