@@ -33,8 +33,6 @@ proof fn are_where_their_values_are(axis: Axis, ticks: [Tick]) {
 
   claim every tick in ticks {
     axis.position_of(tick.value) == tick.position and axis.is_kept(tick.position, tick.position)
-  } by {
-    prove axis.stretches.partition_point(stretch => stretch.high < tick.value) == tick.stretch
   }
 }
 

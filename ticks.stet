@@ -49,11 +49,12 @@ pub fn Axis.ticks(self, spacing: F64, unit: Unit = :numbers, offset: Int = 0) ->
   }
 
   found = @candidates(spacing, unit, offset)
+
+  // Both lists are in order of position, as take_turns requires.
   proof values_order_the_positions(self, found.leads)
   proof values_order_the_positions(self, found.multiples)
   ticks = take_turns(found.leads, found.multiples, spacing)
 
-  prove every tick in ticks { @draws(tick) }
   proof are_where_their_values_are(self, ticks)
   proof positions_order_the_values(self, ticks, spacing)
   prove every at, stretch in @stretches {

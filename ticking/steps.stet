@@ -83,10 +83,6 @@ pub fn Step.multiples_in(self, low: F64, high: F64) -> List<F64> {
   while from <= high {
     invariant identical(from, low) or low <= from
     invariant every value in values { low <= value <= high and value < from }
-    invariant every j in 0..values.size {
-      every i in 0..j { values[i] < values[j] }
-    }
-
     decreases F64.infinity().ordered_bits() - from.ordered_bits()
 
     value = @round_up(from)

@@ -46,8 +46,10 @@ fn fill_in(kept: [Tick], candidates: [Tick], spacing: F64) -> List<Tick> {
       every c in at..candidates.size { tick.position <= candidates[c].position }
     }
 
-    // Nothing has been made up, or dropped without a reason.
+    // No tick has been made up.
     invariant every tick in ticks { is_among(tick, kept) or is_among(tick, candidates) }
+
+    // None that was kept has been lost, and a candidate is only dropped if it's crowded.
     invariant every k in 0..next { is_among(kept[k], ticks) }
     invariant every c in 0..at {
       crowd(ticks, candidates[c].position, spacing) or crowd(kept, candidates[c].position, spacing)
