@@ -1,5 +1,5 @@
 # brokenaxis
-One huge outlier or a long idle night can squeeze the rest of a chart into a corner. This Stet package decides which empty stretches of an axis to cut out, and then maps values, bars and lines across the cuts. It draws nothing itself: it tells you where everything goes, including each break's marker.
+One huge outlier or a long idle night can squeeze the rest of a chart into a corner. This Stet package decides which empty stretches of an axis to cut out, and then maps values, bars and lines across the cuts, and chooses ticks. It draws nothing itself: it tells you where everything goes, including each break's marker.
 
 Add it to your program with `stet add DIR charts/brokenaxis`, where DIR is this folder.
 
@@ -42,6 +42,7 @@ Values and positions are F64s. A position is a distance from the axis's low end,
 | `axis.low()`, `axis.high()`, `axis.scale()` | The axis's extreme values, and the length that a difference of 1 has. |
 | `axis.position_of(value)` | Where a value is drawn, or none if it's hidden or off the axis. |
 | `axis.value_at(position)` | The value that's drawn there, or none inside a marker or off the axis. |
+| `axis.ticks(spacing, unit, offset: …)` | Ticks at round values, at least `spacing` apart. See [Ticks](#ticks). |
 | `axis.split_bar(from, to)` | The pieces of a bar that the axis shows, in order. |
 | `split_line(x_axis, y_axis, from, to)` | The same for a line between two `Point`s. Either axis may have breaks. For a plain one, set `max_breaks` to 0. |
 
@@ -70,9 +71,56 @@ Any gap can be cut, even between evenly spaced values, so ask for as much as the
 
 A run of equal idle nights needs less, because the first is measured while all the others still take up room. It gains `length * night / (highest - lowest) - marker - 2 * margin`, and each later one gains more. So set `min_gain` a little below that, and above what the gaps within a day would gain once the nights are cut. Five days from 9:00 to 17:00 span 104 hours, so on an axis of 1040 the first night gains 1040 * 16 / 104 - 24 = 136. A `min_gain` of 136 cuts all four nights, and 137 cuts none. If the first night gains nothing, use a longer axis, or a smaller marker and margin.
 
+## Ticks
+`axis.ticks(spacing)` returns ticks from lowest to highest, at least `spacing` apart along the axis. Each has its `value`, its `position`, its `step` and the index of its `stretch`. You write the labels.
+
+```stet
+import charts/brokenaxis { Axis, Options, Range }
+
+fn main() {
+  options = Options { length: 400.0, max_breaks: 2, min_gain: 200.0 }
+  axis = Axis.new([12.0, 30.0, 47.0, 943.0], options, protected: [0.0])
+  for tick in axis.ticks(100.0) {
+    Console.print("{tick.value} at {tick.position}, with step {tick.step}, in stretch {tick.stretch}")
+  }
+
+  // A working day in seconds, from 9:00 to 17:00 on a clock that's 5:30 ahead of UTC.
+  day = Axis.new([], options, ranges: [Range { from: 1799033400.0, to: 1799062200.0 }])
+  for tick in day.ticks(120.0, :seconds, offset: 19800) {
+    Console.print("{(tick.value + 19800.0).floor_mod(86400.0) / 3600.0}:00 at {tick.position}")
+  }
+}
+```
+```
+0 at 0, with step 20, in stretch 0
+20 at 160, with step 20, in stretch 0
+943 at 400, with step 0, in stretch 1
+9:00 at 0
+12:00 at 150
+15:00 at 300
+```
+
+| Unit | Its steps |
+|-|-|
+| `:numbers`, the default | 1, 2 and 5 times any power of ten. Multiples count from 0. |
+| `:seconds`, `:milliseconds` | 1, 2, 5, 10, 15 and 30 seconds, the same in minutes, and 1, 2, 3, 6 and 12 hours. Above those come 1, 2 and 5 days times 1, 10, 100 and so on. Below a second they're as for numbers. |
+
+Times count from 1970 in UTC. `offset` is how many whole seconds your clock is ahead of UTC, in either unit, and multiples count from the start of 1970 on that clock. **Months and daylight saving aren't handled.** Long steps are counted in days, so they don't fall on the first of a month or a year, and one offset holds for the whole axis.
+
+The **main step** is the smallest whose length is at least the spacing, and it's the same for every stretch. Here and below, a distance that falls short by under a millionth of the spacing is enough. A multiple's value is the F64 nearest to the exact decimal, such as 0.3, and so is a step, in the values' unit.
+
+Each stretch puts forward one tick, its **lead**, from its lowest data to its highest. Protected values and ranges are data, and margins aren't.
+- If that data is a [single point](#single-points), as a lone outlier is, the lead is its lowest value, with a step of 0.
+- Otherwise it's the multiple of the main step there that's nearest the middle of the data, or the lower of two that are equally near.
+- If there's none, it's the same for the largest smaller step that has a multiple there, and the lead reports that step.
+
+The ticks then take turns. First come the leads: the lowest stretch's, the highest's, and the others from low to high. Then come the other multiples of the main step that the axis shows, margins included, from low to high. A tick is kept if it's at least the spacing from every one kept before it. So above, 40 is left out, being only 80 from 943.
+
+The call fails with a `Problem` if the spacing isn't finite or is under a millionth of the axis's length, if the offset is a day or more either way, or if a step under 1e-300 or over 1e300 is needed. An axis with a single value needs no step, and has just its lead. A million ticks take about 0.1 s, and a hundred thousand stretches up to 0.2 s, whatever the size of their values.
+
 ## What's proved
 These hold for all inputs, rounding included.
-- No call panics, unless memory runs out. No rule rests on a check at run time.
+- No call panics, unless memory runs out. No rule rests on a check at run time, except that each multiple that's found for a tick is checked to be in its stretch, and above the last one.
 - `Axis.new` refuses just an option that's out of range, a number that isn't finite, an axis with nothing on it, or two values whose difference overflows. Its `Problem` is true of its arguments, and any index in it is that of a bad item. `split_bar` refuses just an end that isn't finite, and `split_line` that or an overflow.
 - An axis reaches from the lowest thing that it was given to the highest.
 - No break hides a value, any part of a range or a protected value, and each of those has a position.
@@ -86,13 +134,17 @@ These hold for all inputs, rounding included.
 - A bar's pieces cover all of its values that the axis shows, and none beyond its ends. Each but the last is `:cut` at one edge of a marker, and the next goes on from the other edge.
 - A piece only has a `:tip` where its bar or line ends. It's only `:cut` at an edge of a marker, and only `:clipped` at an end of an axis, and then the bar or line does go further.
 - If one axis shows all of a line's values, then along the other axis the line has just the pieces that a bar would.
+- Ticks go from lowest to highest, and no two are closer than the spacing, less a millionth of it, even across a marker.
+- No tick is hidden, off the axis or inside a marker. Each is in the stretch that it names, just where `position_of` puts its value.
+- A lead or a multiple that was found is only left out if it's too close to a tick that's kept. Finding them is only tested. The lowest stretch always has a tick, and so does every other, unless a tick is within the spacing of it.
+- `ticks` refuses just those spacings and offsets that are out of range, and says which. Its only other `Problem`s are about steps, and never arise on an axis with a single value.
 
 The prover can only bound rounding where numbers have a range. So the next three are proved for a `length` from 1e-9 to 1e9, and each to within 1e-12 times that length.
 - Each marker is as long as `marker`.
 - Each break gains at least `min_gain` at its turn, if the data's width, less the earlier gaps, is from 1e-21 to 1e40. That width is taken as the planner adds it up, and only tests check the sum.
 - In every stretch, any two values are as far apart as `scale()` says, if they're between -1e20 and 1e20, and the data's width, less the gaps that are cut, is from 1e-20 to 1e20. A margin's values are rounded too, so this may also be off by the length that 1e-13 of the stretch's largest value has.
 
-The claims are on each call, and in laws.stet. rules.stet defines their terms, and planning/proofs/ has the lemmas about rounding. Your own `stet prove` or release proves again that the package can't panic, which takes about a minute the first time. slow/importer.sh tries that, with the example above.
+The claims are on each call, and in laws.stet. rules.stet, tick_rules.stet and ticking/proofs/ define their terms, and planning/proofs/ has the lemmas about rounding. Your own `stet prove` or release proves again that the package can't panic, which takes about a minute the first time. slow/importer.sh tries that, with the examples above.
 
 ## What's only tested
 - No other choice of breaks draws the data larger, and no break is made that gains nothing, both to within rounding. The proofs alone would allow an axis that's never broken. On small inputs, `Axis.new` is compared with a search of every set of gaps in exact arithmetic, at every whole `min_gain`.
@@ -103,4 +155,6 @@ The claims are on each call, and in laws.stet. rules.stet defines their terms, a
 - The lowest and highest values are drawn at the very ends of the axis.
 - Each margin has its size, and the two mappings undo each other, both to within rounding.
 - Where a line meets a break or the end of an axis, its other coordinate is on the line. If neither axis shows all of a line, that its pieces are in order, and none is left out or added. These are compared with the true line in big integers, with outliers and ends as far away as 9e307.
+- Which step is the main one, each stretch's lead, that every multiple is found, and the order of the ticks' turns. These are compared with a model in whole numbers, for numbers and times. Multiples are also compared with exact fractions, up to 2^56 steps from the origin.
+- That `ticks` only refuses a step when one that's out of range is needed. The proofs alone would let it refuse any axis with more than one value.
 - That a `Problem` names the first bad item, and the wording of its message.

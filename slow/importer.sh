@@ -1,5 +1,5 @@
 #!/bin/sh
-# Adds the package to a new program, as a user would, and runs and proves the README's example.
+# Adds the package to a new program, as a user would, and runs and proves the README's examples.
 # A user's proof covers the package's guards again, and can fail where the package's own passes.
 set -eu
 
@@ -7,7 +7,7 @@ package=$(cd "$(dirname "$0")/.." && pwd)
 work=$(mktemp -d)
 trap 'rm -rf "$work"' EXIT
 
-# Prints the README's first or second block of code.
+# Prints one of the README's blocks of code, counting from 1.
 block() { awk -v wanted="$1" '/^```/ { fences++; next } fences == 2 * wanted - 1' "$package/README.md"; }
 
 stet new "$work/user" tool empty
@@ -18,6 +18,10 @@ block 1 > src/main.stet
 stet add "$package" charts/brokenaxis > "$work/added" 2>&1
 if grep -i guard "$work/added"; then exit 1; fi
 
-stet run src/main.stet > "$work/printed"
-block 2 | diff - "$work/printed"
-stet prove --thorough
+# Each example is followed by what it prints.
+for example in 1 3; do
+  block $example > src/main.stet
+  stet run src/main.stet > "$work/printed"
+  block $((example + 1)) | diff - "$work/printed"
+  stet prove --thorough
+done
