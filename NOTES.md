@@ -1,7 +1,9 @@
 # Notes
 
 ## Open questions about the spec
-None.
+The ticket on pins says that each pinned value gets a tick. In two cases that would break a rule below, which the ticket doesn't lift, so the rule is kept.
+- **Should two pinned values that are closer than the spacing both get ticks?** Rule 9 forbids it. For now the pinned values take turns from low to high, and one that's too close to a pinned tick that's kept gets none. So if 33 and 34 are 8 apart and the spacing is 40, only 33 gets a tick. The call could fail instead.
+- **What should a pinned value get if a break hides it, or it's off the axis?** Rule 10 forbids a tick, and pinning mustn't change the axis. For now it gets none, and takes no room from other ticks. Protecting the value keeps it in view. The call could fail here too.
 
 ## Rules that must always hold
 1. A break never hides one of my values, any part of one of my ranges, or a value that I protected.
@@ -14,6 +16,8 @@ None.
 8. Allowing more breaks never restores a gap that was cut. If I got fewer breaks than I allowed, allowing more changes nothing.
 9. No two ticks are closer than my spacing, even across a marker, and none is left out unless it's too close to one that's kept. A distance that falls short by under a millionth of the spacing is enough.
 10. No tick is hidden, off the axis or inside a marker. Each is just where the axis draws its value.
+11. A pinned tick never gives way to a lead or a multiple.
+12. With nothing pinned, which is the default, the ticks are just those that the leads and the multiples give.
 
 ## Other rules that a user would notice
 - A bar occupies only its end, or it could never cross a break. Give that as a value, and protect its baseline. A range is for what must stay in one piece.
@@ -34,3 +38,4 @@ None.
 - A tick's value is never -0, even if that's the lone value of its stretch.
 - The limits of 1e-300 and 1e300 on a step are in the values' unit. A lead that needs too small a step fails the call, even if it wouldn't have been kept.
 - Plain numbers ignore a clock's offset. An offset or a spacing that's out of range is refused all the same, even on an axis with a single value.
+- A value that's pinned twice gets one tick, and so do 0 and -0.
