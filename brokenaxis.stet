@@ -56,6 +56,7 @@ pub type Problem =
   | bad_margin
   | bad_spacing
   | bad_offset
+  | bad_pinned(Int)
   | step_too_small
   | step_too_large
 
@@ -74,6 +75,7 @@ Problem is Shown {
       :bad_margin => "margin has to be finite and 0 or more"
       :bad_spacing => "spacing has to be finite and at least a millionth of the axis's length"
       :bad_offset => "offset has to be less than a day either way"
+      :bad_pinned(at) => "the pinned value at index {at} isn't finite"
       :step_too_small => "the ticks would need a step under 1e-300"
       :step_too_large => "the ticks would need a step over 1e300"
     }

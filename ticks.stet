@@ -3,7 +3,7 @@
 part of brokenaxis
 
 // A value, where it's drawn, the step that it's a multiple of, and the index of its stretch. The
-// step is 0 if it marks a single point, such as a lone outlier.
+// step is 0 if it's pinned, or if it marks a single point, such as a lone outlier.
 pub type Tick = turns.Tick
 
 // What the values are: `:numbers`, or times since 1970 in UTC, in `:seconds` or `:milliseconds`.
@@ -11,13 +11,21 @@ pub type Unit = steps.Unit
 
 // Returns ticks at round values, from lowest to highest and at least `spacing` apart along the
 // axis. Times are round on a clock that's `offset` seconds ahead of UTC.
-pub fn Axis.ticks(self, spacing: F64, unit: Unit = :numbers, offset: Int = 0) -> List<Tick>
-    fails Problem {
+//
+// The `pinned` values, in any order, get their ticks before all the others. One gets none if the
+// axis doesn't show it, or if it's too close to the tick of a lower one.
+pub fn Axis.ticks(
+  self,
+  spacing: F64,
+  unit: Unit = :numbers,
+  offset: Int = 0,
+  pinned: [F64] = [],
+) -> List<Tick> fails Problem {
   // It refuses every bad argument, and otherwise only a step that's out of range.
   claim (fails :bad_spacing) == not @allows_spacing(spacing)
   claim (fails :bad_offset) == (@allows_spacing(spacing) and offset.abs() >= 86_400)
   claim if fails problem {
-    problem is :bad_spacing | :bad_offset
+    problem is :bad_spacing | :bad_offset | :bad_pinned(_)
       or (problem is :step_too_small | :step_too_large and @low() < @high())
   }
 
@@ -34,12 +42,15 @@ pub fn Axis.ticks(self, spacing: F64, unit: Unit = :numbers, offset: Int = 0) ->
   claim if succeeds { values_rise(result) and are_spaced(result, spacing) }
 
   // None is left out unless it's too close to one that's kept.
-  claim if succeeds and @candidates(spacing, unit, offset) returns found {
+  claim if succeeds and @candidates(spacing, unit, offset, pinned) returns found {
     every tick in found.leads + found.multiples { crowd(result, tick.position, spacing) }
   }
 
   // So no stretch is without a tick, unless another's is too close to it.
-  claim if succeeds { result.size > 0 and result[0].stretch == 0 }
+  claim if succeeds {
+    result.size > 0 and (result[0].stretch == 0 or pinned.has(result[0].value))
+  }
+
   claim if succeeds {
     every stretch in @stretches {
       any position: F64 {
@@ -48,12 +59,12 @@ pub fn Axis.ticks(self, spacing: F64, unit: Unit = :numbers, offset: Int = 0) ->
     }
   }
 
-  found = @candidates(spacing, unit, offset)
+  found = @candidates(spacing, unit, offset, pinned)
 
   // Both lists are in order of position, as take_turns requires.
   proof values_order_the_positions(self, found.leads)
   proof values_order_the_positions(self, found.multiples)
-  ticks = take_turns(found.leads, found.multiples, spacing)
+  ticks = take_turns(found.pins, found.leads, found.multiples, spacing)
 
   proof are_where_their_values_are(self, ticks)
   proof positions_order_the_values(self, ticks, spacing)
@@ -65,11 +76,17 @@ pub fn Axis.ticks(self, spacing: F64, unit: Unit = :numbers, offset: Int = 0) ->
   ticks
 }
 
-// A lead for each stretch, and the multiples of the main step that the axis shows.
-internal data Candidates { leads: List<Tick>, multiples: List<Tick> }
+// A lead for each stretch, and the pinned values and multiples of the main step that the axis
+// shows.
+internal data Candidates { pins: List<Tick>, leads: List<Tick>, multiples: List<Tick> }
 
-internal fn Axis.candidates(self, spacing: F64, unit: Unit, offset: Int) -> Candidates
-    fails Problem {
+internal fn Axis.candidates(
+  self,
+  spacing: F64,
+  unit: Unit,
+  offset: Int,
+  pinned: [F64],
+) -> Candidates fails Problem {
   claim if succeeds { @has_one_in_each_stretch(result.leads) }
   claim if succeeds {
     @draws_in_order(result.leads) and @draws_in_order(result.multiples)
@@ -78,13 +95,34 @@ internal fn Axis.candidates(self, spacing: F64, unit: Unit, offset: Int) -> Cand
   // The millionth can round to 0.
   if not (spacing.is_finite() and spacing > 0.0 and spacing >= @length / 1e6) { fail :bad_spacing }
   clock = steps.Offset.of(offset) else fail :bad_offset
+  if pinned.find_where(value => not value.is_finite()) is some(at) { fail :bad_pinned(at) }
+
+  pins = @pins(pinned)
 
   // A single value has no scale to measure a step by.
-  if @low() == @high() { return Candidates { leads: @leads([]), multiples: [] } }
+  if @low() == @high() { return Candidates { pins, leads: @leads([]), multiples: [] } }
 
   all_steps = steps.all_of(unit, clock)
   main = @main_step(all_steps, spacing)
-  Candidates { leads: @leads(all_steps[..=main]), multiples: @multiples_of(all_steps[main]) }
+  Candidates { pins, leads: @leads(all_steps[..=main]), multiples: @multiples_of(all_steps[main]) }
+}
+
+// Returns a tick for each pinned value that the axis shows, from lowest to highest.
+fn Axis.pins(self, pinned: [F64]) -> List<Tick> {
+  var ticks = List<Tick>()
+  for value in pinned.sorted() {
+    if @pin_at(value) is some(tick) { ticks.push(tick) }
+  }
+
+  ticks
+}
+
+fn Axis.pin_at(self, value: F64) -> Tick? {
+  at = @stretches.partition_point(stretch => stretch.high < value)
+  stretch = try @stretches.get(at)
+
+  // Adding 0 turns -0 into 0.
+  if stretch.low <= value { @tick_at(value + 0.0, 0.0, at) } else { none }
 }
 
 // Returns the index of the smallest step that's long enough.

@@ -2,23 +2,32 @@
 
 part proofs/turns
 
-// The step is 0 for a tick that marks a single point. The stretch is an index in `axis.stretches`.
+// The step is 0 for a tick that's pinned or marks a single point. The stretch is an index in
+// `axis.stretches`.
 pub data Tick { value: F64, position: F64, step: F64, stretch: Size }
 
 // Whether a distance reaches the spacing, or falls short by under a millionth of it.
 pub fn is_enough(distance: F64, spacing: F64) -> Bool { (spacing - distance) * 1e6 < spacing }
 
-// Returns the ticks that are kept. All three lists go from lowest to highest.
-pub fn take_turns(leads: [Tick], multiples: [Tick], spacing: F64) -> List<Tick> {
-  proved require 0.0 < spacing < F64.infinity(), go_upward(leads), go_upward(multiples)
+// Returns the ticks that are kept. All four lists go from lowest to highest.
+pub fn take_turns(pins: [Tick], leads: [Tick], multiples: [Tick], spacing: F64) -> List<Tick> {
+  proved require 0.0 < spacing < F64.infinity()
+  proved require go_upward(pins), go_upward(leads), go_upward(multiples)
 
   claim are_spaced(result, spacing)
-  claim every tick in result { is_among(tick, leads) or is_among(tick, multiples) }
+  claim every tick in result {
+    is_among(tick, pins) or is_among(tick, leads) or is_among(tick, multiples)
+  }
+
   claim every lead in leads { crowd(result, lead.position, spacing) }
   claim every multiple in multiples { crowd(result, multiple.position, spacing) }
-  claim if leads.size > 0 { is_among(leads[0], result) }
+  claim if leads.size > 0 {
+    is_among(leads[0], result) or crowd(pins, leads[0].position, spacing)
+  }
 
-  ends = fill_in(leads.first_items(1), leads.last_items(1), spacing)
+  pinned = fill_in([], pins, spacing)
+  lowest = fill_in(pinned, leads.first_items(1), spacing)
+  ends = fill_in(lowest, leads.last_items(1), spacing)
   fill_in(fill_in(ends, leads, spacing), multiples, spacing)
 }
 
