@@ -84,7 +84,7 @@ fn Case.lead(self, low: Int, high: Int, main: Int) -> (Int, Int) {
 
 fn reaches(distance: F64, spacing: F64) -> Bool { distance > spacing - spacing / 1e6 }
 
-fn Case.ticks_by_the_rules(self, axis: Axis, spacing: F64) -> List<Tick> {
+fn Case.ticks_by_the_rules(self, axis: Axis, spacing: F64, pinned: [Int] = []) -> List<Tick> {
   main = @kind.steps().first_where(step => reaches(@kind.value(step) * axis.scale(), spacing))
     else panic("no step is long enough")
 
@@ -108,8 +108,15 @@ fn Case.ticks_by_the_rules(self, axis: Axis, spacing: F64) -> List<Tick> {
 
   if leads.size > 2 { leads.insert(1, leads.pop() else panic("no lead")) }
 
+  var pins = List<(Int, Int, Size)>()
+  for pin in pinned.sorted() {
+    for at, stretch in axis.stretches {
+      if stretch.low <= @kind.value(pin) <= stretch.high { pins.push((pin, 0, at)) }
+    }
+  }
+
   var kept = List<Tick>()
-  for (quanta, step, stretch) in leads + others {
+  for (quanta, step, stretch) in pins + leads + others {
     value = @kind.value(quanta)
     position = axis.position_of(value) else panic("{value} is hidden")
     if kept.all(other => reaches((other.position - position).abs(), spacing)) {
@@ -125,5 +132,24 @@ test "the ticks are those that the rules give" (case: Case, more_spacing: Tenths
   for spacing in [2.0, 9.5, 20.0, 40.0, 77.0, 1000.0, 3.0 + F64(more_spacing)] {
     expect axis.ticks(spacing, case.kind.unit, case.offset)
       == case.ticks_by_the_rules(axis, spacing)
+  }
+}
+
+// A value at or near the start of one of the ranges. It may be in the data, a margin or a break, or
+// off the axis.
+data Pin { span: Few, nudge: Digits, fineness: Few }
+
+fn Case.quanta_of(self, pin: Pin) -> Int {
+  spans = @spans()
+  spans[pin.span % spans.size].0 + pin.nudge * 10.pow(@power - pin.fineness / 2)
+}
+
+test "so are the ticks with some pinned" (case: Case, pins: List<Pin>, more_spacing: Tenths) {
+  axis = case.axis()
+  pinned = pins.map(pin => case.quanta_of(pin))
+  values = pinned.map(quanta => case.kind.value(quanta))
+  for spacing in [2.0, 9.5, 40.0, 1000.0, 3.0 + F64(more_spacing)] {
+    expect axis.ticks(spacing, case.kind.unit, case.offset, values)
+      == case.ticks_by_the_rules(axis, spacing, pinned)
   }
 }
