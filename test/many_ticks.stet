@@ -1,4 +1,5 @@
 // Chooses up to a million ticks, and the leads of a hundred thousand stretches, at extreme sizes.
+// Then pins up to a million values.
 import brokenaxis { Axis, Options, Range, Tick, Unit }
 
 const many = 100_000
@@ -7,9 +8,15 @@ fn insist(holds: Bool, rule: Str) {
   if not holds { panic("broken: {rule}") }
 }
 
-fn timed_ticks(name: Str, axis: Axis, spacing: F64, unit: Unit = :numbers) -> List<Tick> {
+fn timed_ticks(
+  name: Str,
+  axis: Axis,
+  spacing: F64,
+  unit: Unit = :numbers,
+  pinned: [F64] = [],
+) -> List<Tick> {
   started = Clock.monotonic()
-  ticks = axis.ticks(spacing, unit, offset: 19_800)
+  ticks = axis.ticks(spacing, unit, offset: 19_800, pinned: pinned)
   Log.line("{name}: {ticks.size} ticks in {Clock.monotonic() - started}")
 
   for at, tick in ticks {
@@ -24,6 +31,8 @@ fn main() {
   fill_one_stretch()
   mark_huge_outliers()
   lead_narrow_ranges()
+  pin_one_stretch()
+  pin_many_stretches()
 }
 
 fn fill_one_stretch() {
@@ -74,4 +83,32 @@ fn lead_narrow_ranges() {
       insist(ends.size == 1 and ends[0].stretch == 0, "only the lowest lead is kept")
     }
   }
+}
+
+// Returns the whole numbers below a power of ten, out of order.
+fn scrambled(count: Size) -> List<F64> { List.filled_by(count, at => F64(at * 618_033 % count)) }
+
+fn pin_one_stretch() {
+  for count in [many, 10 * many] {
+    axis = Axis.new([0.0, F64(count)], Options { length: F64(count), max_breaks: 0, min_gain: 0.0 })
+    pinned = scrambled(count).map(whole => whole + 0.25)
+    roomy = timed_ticks("{count} pins with room", axis, 1.0, pinned: pinned)
+    insist(roomy.map(tick => tick.value) == pinned.sorted(), "just the pins have ticks")
+    crowded = timed_ticks("{count} crowded pins", axis, F64(count / 10), pinned: pinned)
+    insist(crowded.count(tick => tick.step == 0.0) == 10, "ten pins have room")
+  }
+}
+
+// Of the pins, a third are in the ranges, and the rest are hidden or off the axis.
+fn pin_many_stretches() {
+  starts = scrambled(many).map(whole => whole * 1e6)
+  ranges = starts.map(from => Range { from, to: from + 10.0 })
+  axis = Axis.new([], Options { length: 1e8, max_breaks: many, min_gain: 0.0 }, ranges)
+  shown = starts.map(start => start + 3.3)
+  pinned = starts.map(start => start - 500.0) + shown + starts.map(start => start + 500.0)
+  ticks = timed_ticks("pins in and around every stretch", axis, 100.0, pinned: pinned)
+  insist(
+    ticks.filter(tick => tick.step == 0.0).map(tick => tick.value) == shown.sorted(),
+    "just the pins that are shown have ticks",
+  )
 }
