@@ -335,8 +335,13 @@ pub fn Axis.position_of(self, value: F64) -> F64? {
   claim (result is not none) == @shows_all(value, value)
   claim if result is some(position) { @is_kept(position, position) }
 
-  stretch = try @stretches.get(@stretches.partition_point(stretch => stretch.high < value))
+  stretch = try @stretches.get(@stretches_below(value))
   if stretch.low <= value { layout.position_in(stretch, value, @shared) } else { none }
+}
+
+// How many stretches end below a value. If the value is shown, that's the index of its stretch.
+fn Axis.stretches_below(self, value: F64) -> Size {
+  @stretches.partition_point(stretch => stretch.high < value)
 }
 
 // Returns the value that's drawn at a position, or none if that's inside a marker or off the axis.

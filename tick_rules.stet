@@ -24,8 +24,52 @@ pub spec fn values_rise(ticks: [Tick]) -> Bool {
   }
 }
 
+spec fn values_never_fall(ticks: [Tick]) -> Bool {
+  every j in 0..ticks.size {
+    every i in 0..j { ticks[i].value <= ticks[j].value }
+  }
+}
+
 spec fn Axis.has_one_in_each_stretch(self, ticks: [Tick]) -> Bool {
   ticks.size == @stretches.size and every at, tick in ticks { tick.stretch == at }
+}
+
+// Whether this is the index of the first number that isn't finite.
+pub spec fn is_first_not_finite(at: Int, numbers: [F64]) -> Bool {
+  0 <= at < numbers.size
+    and not numbers[at].is_finite()
+    and every i in 0..at { numbers[i].is_finite() }
+}
+
+pub spec fn is_pinned(tick: Tick, pinned: [F64]) -> Bool {
+  tick.step == 0.0 and any value in pinned { value == tick.value }
+}
+
+// Whether these are the ticks of just the pinned values that the axis shows, from lowest to
+// highest.
+spec fn Axis.are_the_pins(self, pins: [Tick], pinned: [F64]) -> Bool {
+  values_never_fall(pins)
+    and (every pin in pins { @draws(pin) and is_pinned(pin, pinned) })
+    and every value in pinned {
+      if @position_of(value) is some(position) {
+        any pin in pins { pin.value == value and pin.position == position }
+      }
+    }
+}
+
+// Whether a pinned value has its tick, or else is too close to the tick of a lower one.
+pub spec fn honor_pin(
+  ticks: [Tick],
+  value: F64,
+  position: F64,
+  pinned: [F64],
+  spacing: F64,
+) -> Bool {
+  any tick in ticks {
+    is_pinned(tick, pinned)
+      and (tick.value == value
+        or (tick.value < value and turns.are_too_close(tick.position, position, spacing)))
+  }
 }
 
 proof fn are_where_their_values_are(axis: Axis, ticks: [Tick]) {
@@ -47,7 +91,8 @@ proof fn are_drawn_in_order(axis: Axis, a: Tick, b: Tick) {
 }
 
 proof fn values_order_the_positions(axis: Axis, ticks: [Tick]) {
-  require axis.draws_in_order(ticks)
+  require every tick in ticks { axis.draws(tick) }
+  require values_never_fall(ticks)
 
   claim turns.go_upward(ticks)
 
@@ -70,4 +115,33 @@ proof fn positions_order_the_values(axis: Axis, ticks: [Tick], spacing: F64) {
   } by {
     are_drawn_in_order(axis, ticks[j], ticks[i])
   }
+}
+
+proof fn pins_are_honored(axis: Axis, ticks: [Tick], pins: [Tick], pinned: [F64], spacing: F64) {
+  require axis.are_the_pins(pins, pinned)
+  require every at, pin in pins { turns.holds_or_yields(pin, pins[..at], ticks, spacing) }
+
+  claim every value in pinned {
+    if axis.position_of(value) is some(position) {
+      honor_pin(ticks, value, position, pinned, spacing)
+    }
+  }
+
+  prove every pin in pins { honor_pin(ticks, pin.value, pin.position, pinned, spacing) }
+}
+
+// If the lowest lead gives way to a pin above it, no tick has room between the two.
+proof fn starts_low_or_with_a_pin(
+  axis: Axis,
+  ticks: [Tick],
+  pins: [Tick],
+  lead: Tick,
+  spacing: F64,
+) {
+  require 0.0 < spacing < F64.infinity(), are_spaced(ticks, spacing), axis.draws_in_order(ticks)
+  require axis.draws(lead), lead.stretch == 0, turns.holds_or_yields(lead, pins, ticks, spacing)
+
+  claim ticks.size > 0 and (ticks[0].stretch == 0 or turns.is_among(ticks[0], pins))
+
+  turns.farther_is_still_enough(spacing)
 }

@@ -24,6 +24,11 @@ pub fn Axis.ticks(
   // It refuses every bad argument, and otherwise only a step that's out of range.
   claim (fails :bad_spacing) == not @allows_spacing(spacing)
   claim (fails :bad_offset) == (@allows_spacing(spacing) and offset.abs() >= 86_400)
+  claim (fails :bad_pinned(_))
+    == (@allows_spacing(spacing)
+      and offset.abs() < 86_400
+      and pinned.any(value => not value.is_finite()))
+  claim if fails :bad_pinned(at) { is_first_not_finite(at, pinned) }
   claim if fails problem {
     problem is :bad_spacing | :bad_offset | :bad_pinned(_)
       or (problem is :step_too_small | :step_too_large and @low() < @high())
@@ -41,7 +46,16 @@ pub fn Axis.ticks(
   // They go from lowest to highest, and no two are too close, even across a marker.
   claim if succeeds { values_rise(result) and are_spaced(result, spacing) }
 
-  // None is left out unless it's too close to one that's kept.
+  // A pinned value that the axis shows never gives way to a lead or a multiple.
+  claim if succeeds {
+    every value in pinned {
+      if @position_of(value) is some(position) {
+        honor_pin(result, value, position, pinned, spacing)
+      }
+    }
+  }
+
+  // No other is left out unless it's too close to one that's kept.
   claim if succeeds and @candidates(spacing, unit, offset, pinned) returns found {
     every tick in found.leads + found.multiples { crowd(result, tick.position, spacing) }
   }
@@ -61,13 +75,16 @@ pub fn Axis.ticks(
 
   found = @candidates(spacing, unit, offset, pinned)
 
-  // Both lists are in order of position, as take_turns requires.
+  // Each list is in order of position, as take_turns requires.
+  proof values_order_the_positions(self, found.pins)
   proof values_order_the_positions(self, found.leads)
   proof values_order_the_positions(self, found.multiples)
   ticks = take_turns(found.pins, found.leads, found.multiples, spacing)
 
   proof are_where_their_values_are(self, ticks)
   proof positions_order_the_values(self, ticks, spacing)
+  proof pins_are_honored(self, ticks, found.pins, pinned, spacing)
+  proof starts_low_or_with_a_pin(self, ticks, found.pins, found.leads[0], spacing)
   prove every at, stretch in @stretches {
     stretch.start <= found.leads[at].position <= stretch.end
       and crowd(ticks, found.leads[at].position, spacing)
@@ -87,6 +104,7 @@ internal fn Axis.candidates(
   offset: Int,
   pinned: [F64],
 ) -> Candidates fails Problem {
+  claim if succeeds { @are_the_pins(result.pins, pinned) }
   claim if succeeds { @has_one_in_each_stretch(result.leads) }
   claim if succeeds {
     @draws_in_order(result.leads) and @draws_in_order(result.multiples)
@@ -109,20 +127,25 @@ internal fn Axis.candidates(
 
 // Returns a tick for each pinned value that the axis shows, from lowest to highest.
 fn Axis.pins(self, pinned: [F64]) -> List<Tick> {
-  var ticks = List<Tick>()
-  for value in pinned.sorted() {
-    if @pin_at(value) is some(tick) { ticks.push(tick) }
-  }
+  proved require every value in pinned { value.is_finite() }
 
-  ticks
+  claim @are_the_pins(result, pinned)
+
+  pinned.sorted().filter_map(value => @pin_at(value))
 }
 
 fn Axis.pin_at(self, value: F64) -> Tick? {
-  at = @stretches.partition_point(stretch => stretch.high < value)
-  stretch = try @stretches.get(at)
+  claim result?.position == @position_of(value)
+  claim if result is some(tick) { @draws(tick) and tick.value == value and tick.step == 0.0 }
 
-  // Adding 0 turns -0 into 0.
-  if stretch.low <= value { @tick_at(value + 0.0, 0.0, at) } else { none }
+  at = @stretches_below(value)
+  stretch = try @stretches.get(at)
+  if not (stretch.low <= value) { return none }
+
+  // Adding 0 turns -0 into 0, which is drawn at the same position.
+  proof layout.maps_in_order(stretch, value, value + 0.0, @shared)
+  proof layout.maps_in_order(stretch, value + 0.0, value, @shared)
+  @tick_at(value + 0.0, 0.0, at)
 }
 
 // Returns the index of the smallest step that's long enough.

@@ -21,9 +21,10 @@ pub fn take_turns(pins: [Tick], leads: [Tick], multiples: [Tick], spacing: F64) 
 
   claim every lead in leads { crowd(result, lead.position, spacing) }
   claim every multiple in multiples { crowd(result, multiple.position, spacing) }
-  claim if leads.size > 0 {
-    is_among(leads[0], result) or crowd(pins, leads[0].position, spacing)
-  }
+
+  // A pin only gives way to an earlier one, and the lowest lead only to a pin.
+  claim every at, pin in pins { holds_or_yields(pin, pins[..at], result, spacing) }
+  claim if leads.size > 0 { holds_or_yields(leads[0], pins, result, spacing) }
 
   pinned = fill_in([], pins, spacing)
   lowest = fill_in(pinned, leads.first_items(1), spacing)
@@ -41,6 +42,10 @@ fn fill_in(kept: [Tick], candidates: [Tick], spacing: F64) -> List<Tick> {
   claim every tick in kept { is_among(tick, result) }
   claim every tick in result { is_among(tick, kept) or is_among(tick, candidates) }
   claim every candidate in candidates { crowd(result, candidate.position, spacing) }
+  claim every at, candidate in candidates {
+    holds_or_yields(candidate, candidates[..at], result, spacing)
+      or crowd(kept, candidate.position, spacing)
+  }
 
   proof farther_is_still_enough(spacing)
   var ticks = List<Tick>(), next = 0
@@ -56,12 +61,17 @@ fn fill_in(kept: [Tick], candidates: [Tick], spacing: F64) -> List<Tick> {
     }
 
     // No tick has been made up.
-    invariant every tick in ticks { is_among(tick, kept) or is_among(tick, candidates) }
+    invariant every tick in ticks { is_among(tick, kept) or is_among(tick, candidates[..at]) }
 
     // None that was kept has been lost, and a candidate is only dropped if it's crowded.
     invariant every k in 0..next { is_among(kept[k], ticks) }
     invariant every c in 0..at {
       crowd(ticks, candidates[c].position, spacing) or crowd(kept, candidates[c].position, spacing)
+    }
+
+    invariant every c in 0..at {
+      holds_or_yields(candidates[c], candidates[..c], ticks, spacing)
+        or crowd(kept, candidates[c].position, spacing)
     }
 
     passed = next + kept[next..].partition_point(tick => tick.position <= candidate.position)

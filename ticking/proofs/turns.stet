@@ -15,11 +15,19 @@ pub spec fn are_spaced(ticks: [Tick], spacing: F64) -> Bool {
   }
 }
 
+pub spec fn are_too_close(a: F64, b: F64, spacing: F64) -> Bool {
+  not is_well_past(a, b, spacing) and not is_well_past(b, a, spacing)
+}
+
 // Whether one of the ticks is at a position, or too close to it.
 pub spec fn crowd(ticks: [Tick], position: F64, spacing: F64) -> Bool {
-  any tick in ticks {
-    not is_well_past(tick.position, position, spacing)
-      and not is_well_past(position, tick.position, spacing)
+  any tick in ticks { are_too_close(tick.position, position, spacing) }
+}
+
+// Whether a tick is kept, or else is too close to one of its rivals that's kept.
+pub spec fn holds_or_yields(tick: Tick, rivals: [Tick], kept: [Tick], spacing: F64) -> Bool {
+  is_among(tick, kept) or any rival in rivals {
+    is_among(rival, kept) and are_too_close(rival.position, tick.position, spacing)
   }
 }
 
