@@ -42,7 +42,7 @@ Values and positions are F64s. A position is a distance from the axis's low end,
 | `axis.low()`, `axis.high()`, `axis.scale()` | The axis's extreme values, and the length that a difference of 1 has. |
 | `axis.position_of(value)` | Where a value is drawn, or none if it's hidden or off the axis. |
 | `axis.value_at(position)` | The value that's drawn there, or none inside a marker or off the axis. |
-| `axis.ticks(spacing, unit, offset: …)` | Ticks at round values, at least `spacing` apart. See [Ticks](#ticks). |
+| `axis.ticks(spacing, unit, offset: …, pinned: …)` | Ticks at round values and at those that you pin, at least `spacing` apart. See [Ticks](#ticks). |
 | `axis.split_bar(from, to)` | The pieces of a bar that the axis shows, in order. |
 | `split_line(x_axis, y_axis, from, to)` | The same for a line between two `Point`s. Either axis may have breaks. For a plain one, set `max_breaks` to 0. |
 
@@ -114,9 +114,40 @@ Each stretch puts forward one tick, its **lead**, from its lowest data to its hi
 - Otherwise it's the multiple of the main step there that's nearest the middle of the data, or the lower of two that are equally near.
 - If there's none, it's the same for the largest smaller step that has a multiple there, and the lead reports that step.
 
-The ticks then take turns. First come the leads: the lowest stretch's, the highest's, and the others from low to high. Then come the other multiples of the main step that the axis shows, margins included, from low to high. A tick is kept if it's at least the spacing from every one kept before it. So above, 40 is left out, being only 80 from 943.
+The ticks then take turns. First come any [pinned values](#pinning-a-value), and then the leads: the lowest stretch's, the highest's, and the others from low to high. Then come the other multiples of the main step that the axis shows, margins included, from low to high. A tick is kept if it's at least the spacing from every one kept before it. So above, 40 is left out, being only 80 from 943.
 
-The call fails with a `Problem` if the spacing isn't finite or is under a millionth of the axis's length, if the offset is a day or more either way, or if a step under 1e-300 or over 1e300 is needed. An axis with a single value needs no step, and has just its lead. A million ticks take about 0.1 s, and a hundred thousand stretches up to 0.2 s, whatever the size of their values.
+The call fails with a `Problem` if the spacing isn't finite or is under a millionth of the axis's length, if the offset is a day or more either way, if a pinned value isn't finite, or if a step under 1e-300 or over 1e300 is needed. It reports the first of those that applies. An axis with a single value needs no step, and has just its lead. A million ticks take about 0.1 s, and a hundred thousand stretches up to 0.2 s, whatever the size of their values.
+
+### Pinning a value
+To label a threshold that isn't round, or a baseline that an outlier would crowd out, pin it. Give the `pinned` values in any order, in the same unit as the axis's values. They needn't be data. Pinning doesn't change the axis, so protect a value too if it has to be in view whatever the data is.
+
+```stet
+import charts/brokenaxis { Axis, Options }
+
+fn main() {
+  limit = 33.0
+  options = Options { length: 400.0, max_breaks: 2, min_gain: 200.0 }
+  axis = Axis.new([12.0, 30.0, 47.0, 943.0], options, protected: [0.0, limit])
+  for tick in axis.ticks(80.0, pinned: [limit]) {
+    Console.print("{tick.value} at {tick.position}, with step {tick.step}")
+  }
+}
+```
+```
+0 at 0, with step 10
+10 at 80, with step 10
+20 at 160, with step 10
+33 at 264, with step 0
+943 at 400, with step 0
+```
+
+A pinned tick has exactly the value that you gave, except that -0 becomes 0. Its step is 0, even if it's round. The main step and each stretch's lead stay the same, but any lead or multiple gives way if it's too close to a pinned tick, as 30 and 40 do above.
+
+Ticks are never hidden or crowded, so **a pinned value gets no tick in two cases**, and the call still succeeds:
+- A break hides it, or it's off the axis. It then takes no room from other ticks.
+- It's too close to the tick of a lower pinned value, since they take their turns from low to high. To get both, use a smaller spacing or a longer axis.
+
+A hundred thousand pinned values take about 0.02 s.
 
 ## What's proved
 These hold for all inputs, rounding included.
@@ -136,8 +167,9 @@ These hold for all inputs, rounding included.
 - If one axis shows all of a line's values, then along the other axis the line has just the pieces that a bar would.
 - Ticks go from lowest to highest, and no two are closer than the spacing, less a millionth of it, even across a marker.
 - No tick is hidden, off the axis or inside a marker. Each is in the stretch that it names, just where `position_of` puts its value.
-- A lead or a multiple that was found is only left out if it's too close to a tick that's kept. Finding them is only tested. The lowest stretch always has a tick, and so does every other, unless a tick is within the spacing of it.
-- `ticks` refuses just those spacings and offsets that are out of range, and says which. Its only other `Problem`s are about steps, and never arise on an axis with a single value.
+- Each pinned value that the axis shows has a tick at that value, with a step of 0, unless it's too close to the tick of a lower pinned value. So it never gives way to a lead or a multiple.
+- A lead or a multiple that was found is only left out if it's too close to a tick that's kept. Finding them is only tested. There's always a tick, and the first is in the lowest stretch or at a pinned value. Every stretch has one, unless a tick is within the spacing of it.
+- `ticks` refuses just those spacings and offsets that are out of range, and those pinned values that aren't finite. It says which, in that order, and gives the index of the first bad pinned value. Its only other `Problem`s are about steps, and never arise on an axis with a single value.
 
 The prover can only bound rounding where numbers have a range. So the next three are proved for a `length` from 1e-9 to 1e9, and each to within 1e-12 times that length.
 - Each marker is as long as `marker`.
@@ -156,5 +188,6 @@ The claims are on each call, and in laws.stet. rules.stet, tick_rules.stet and t
 - Each margin has its size, and the two mappings undo each other, both to within rounding.
 - Where a line meets a break or the end of an axis, its other coordinate is on the line. If neither axis shows all of a line, that its pieces are in order, and none is left out or added. These are compared with the true line in big integers, with outliers and ends as far away as 9e307.
 - Which step is the main one, each stretch's lead, that every multiple is found, and the order of the ticks' turns. These are compared with a model in whole numbers, for numbers and times. Multiples are also compared with exact fractions, up to 2^56 steps from the origin.
+- That pinning leaves the main step and the leads as they were, and that a pinned value with no tick takes no room. These are compared with the same model. Examples check that a pinned -0 becomes 0.
 - That `ticks` only refuses a step when one that's out of range is needed. The proofs alone would let it refuse any axis with more than one value.
-- That a `Problem` names the first bad item, and the wording of its message.
+- That a `Problem` from `Axis.new` names the first bad item, and the wording of each `Problem`'s message.

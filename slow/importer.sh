@@ -19,7 +19,7 @@ stet add "$package" charts/brokenaxis > "$work/added" 2>&1
 if grep -i guard "$work/added"; then exit 1; fi
 
 # Each example is followed by what it prints.
-for example in 1 3; do
+for example in 1 3 5; do
   block $example > src/main.stet
   stet run src/main.stet > "$work/printed"
   block $((example + 1)) | diff - "$work/printed"
