@@ -1,0 +1,18 @@
+# Reviews
+
+## 2027-01-08, at c64a00f
+**No bug found.**
+
+### What I tried
+All of it went through a caller that isn't committed, and a model in exact fractions that I wrote for this review.
+- 30,000 random axes, each with its ticks: whole numbers, decimals, times with offsets, many ties, outliers up to 1e40, sizes from 1e-280 to 1e280, margins of 0, and pins that were repeated, crowded, hidden or -0. Every break and tick matched the model.
+- 68,000 lines across pairs of such axes, and `value_at` at random positions. All matched.
+- By hand: bars, single values, pins at a marker's edge, the largest and smallest floats, and which of several bad arguments is reported. The demo's SVG parses, and slow/importer.sh passes.
+- Speed: planning a million values took up to 0.3 s, a million ticks 0.2 s, the ticks of 100,000 stretches 0.3 s, and 100,000 pins on a small axis under 0.02 s. One line across a million breaks on both axes took 10 s.
+
+### Known gaps, for the owner to decide
+README.md or NOTES.md names each of these. Unless a case says otherwise, the length is 400, the marker and the margin are 8, up to 2 breaks must each gain 200, and the spacing is 40.
+1. **A pin can lose its tick to a lower pin, with no warning,** though the ticket says that each gets one. Take -943, 12, 30 and 47, with 0 protected, and pin both 0 and -943. The ticks are -943 and 5, 10, … 45. So 0 loses its tick to an outlier across a marker, which is the ticket's own complaint, and the order of the pins can't change that. Should the call fail, or the pin that's listed first win?
+2. **A pin that's hidden or off the axis is dropped, with no warning.** Take 12, 30, 47 and 943, with 0 protected, and pin a limit of 100 or 1000. The ticks are just those with nothing pinned. So a threshold's label comes and goes with the data, unless it's protected too. Should the call fail?
+3. **With a `min_gain` of 0, rounding can make breaks that gain nothing.** On a length of 240, with up to 20 breaks, the values 0, 1, … 10 get none, but 0, 0.1, … 1 get four, and are drawn no larger. This needs a gap that's just as long as its marker and margins.
+4. **Past the accepted limit of 1e400, a line gains false pieces,** where NOTES.md only says that it's placed less exactly. Plan both axes from 1e-300, 2e-300, 1e-290, 1e-280 and 1e300, with up to 9 breaks that gain 100. The diagonal from the lowest corner to the highest should have 4 pieces. It has 10, such as one from (0, 344) to (336, 360). With 30,000 values spread from 1e-300 to 1e300, and every gap cut, it had 50 million and took a minute. I know of no real data like that.
