@@ -151,30 +151,42 @@ A hundred thousand pinned values take about 0.02 s.
 
 ## What's proved
 These hold for all inputs, rounding included.
-- No call panics, unless memory runs out. No rule rests on a check at run time, except that each multiple that's found for a tick is checked to be in its stretch, and above the last one.
-- `Axis.new` refuses just an option that's out of range, a number that isn't finite, an axis with nothing on it, or two values whose difference overflows. Its `Problem` is true of its arguments, and any index in it is that of a bad item. `split_bar` refuses just an end that isn't finite, and `split_line` that or an overflow.
+
+**Failures**
+- No call panics, unless memory runs out.
+- `Axis.new` refuses just an option that's out of range, a number that isn't finite, an axis with nothing on it, or two values whose difference overflows. Its `Problem` gives a true reason, and any index in it is that of a bad item.
+- `split_bar` refuses just an end that isn't finite. `split_line` refuses just that, or ends whose difference overflows.
+- `ticks` refuses a bad spacing, a bad offset or a pinned value that isn't finite. It reports the first of those that applies, with the index of the first bad pinned value. Otherwise it can only fail over a step, and never on an axis with a single value. That the step really is out of range is only tested.
+
+**Breaks and positions**
 - An axis reaches from the lowest thing that it was given to the highest.
 - No break hides a value, any part of a range or a protected value, and each of those has a position.
-- There are never more breaks than `max_breaks`. They're in the widest of the gaps that were found, and of two equal gaps the lower is cut first.
+- There are never more breaks than `max_breaks`. They're in the widest of the gaps that were found, and of two equal gaps the lower is cut first. That every gap is found, and is cut when it should be, is only tested.
 - Allowing more breaks never restores a gap that was cut. If you got fewer than you allowed, it cuts no other gap either.
 - The stretches and markers lie end to end from 0 to `length`, so in exact numbers their lengths add up to it. No stretch ends before it starts.
 - A larger value is never drawn before a smaller one, and a later position never has a smaller value.
 - No value is drawn inside a marker, and no position leads to a hidden value.
+
+**Bars and lines**
 - No piece of a bar or a line is drawn through a marker.
 - If an end of a bar or a line is shown, the first or last piece has a `:tip` there, just where `position_of` puts it.
-- A bar's pieces cover all of its values that the axis shows, and none beyond its ends. Each but the last is `:cut` at one edge of a marker, and the next goes on from the other edge.
 - A piece only has a `:tip` where its bar or line ends. It's only `:cut` at an edge of a marker, and only `:clipped` at an end of an axis, and then the bar or line does go further.
-- If one axis shows all of a line's values, then along the other axis the line has just the pieces that a bar would.
-- Ticks go from lowest to highest, and no two are closer than the spacing, less a millionth of it, even across a marker.
-- No tick is hidden, off the axis or inside a marker. Each is in the stretch that it names, just where `position_of` puts its value.
-- Each pinned value that the axis shows has a tick at that value, with a step of 0, unless it's too close to the tick of a lower pinned value. So it never gives way to a lead or a multiple.
-- A lead or a multiple that was found is only left out if it's too close to a tick that's kept. Finding them is only tested. There's always a tick, and the first is in the lowest stretch or at a pinned value. Every stretch has one, unless a tick is within the spacing of it.
-- `ticks` refuses just those spacings and offsets that are out of range, and those pinned values that aren't finite. It says which, in that order, and gives the index of the first bad pinned value. Its only other `Problem`s are about steps, and never arise on an axis with a single value.
+- A bar's pieces cover all of its values that the axis shows, and none beyond its ends. Each but the last is `:cut` at one edge of a marker, and the next goes on from the other edge.
+- If a line stays within one stretch of one axis, the other axis splits it just as it would a bar. That the pieces follow the true line is only tested, and so is the splitting of any other line.
 
-The prover can only bound rounding where numbers have a range. So the next three are proved for a `length` from 1e-9 to 1e9, and each to within 1e-12 times that length.
+**Ticks**
+- Ticks go from lowest to highest, and no two are closer than the spacing, less a millionth of it, even across a marker.
+- No tick is hidden, off the axis or inside a marker. Each is in the stretch that it names, just where `position_of` puts its value. For a lead or a multiple, that rests on a check of its value on every call.
+- Each pinned value that the axis shows has a tick at that value, with a step of 0, unless it's too close to the tick of a lower pinned value. So it never gives way to a lead or a multiple.
+- A lead or a multiple that was found is only left out if it's too close to a tick that's kept. That the right ones are found, with round values and the right `step`, is only tested.
+- Every stretch has a tick in it, or less than the spacing away. The first tick is in the lowest stretch, or at a pinned value.
+
+**Sizes**
+
+The prover can only bound rounding where numbers have a range. So these three are proved for a `length` from 1e-9 to 1e9, and each to within 1e-12 times that length. The **kept width** is the highest value less the lowest, less the gaps that are cut.
 - Each marker is as long as `marker`.
-- Each break gains at least `min_gain` at its turn, if the data's width, less the earlier gaps, is from 1e-21 to 1e40. That width is taken as the planner adds it up, and only tests check the sum.
-- In every stretch, any two values are as far apart as `scale()` says, if they're between -1e20 and 1e20, and the data's width, less the gaps that are cut, is from 1e-20 to 1e20. A margin's values are rounded too, so this may also be off by the length that 1e-13 of the stretch's largest value has.
+- Each break gains at least `min_gain`, if the kept width at its turn is from 1e-21 to 1e40. That the planner adds that width up correctly is only tested.
+- Any two values in a stretch are as far apart as `scale()` says, if that whole stretch is between -1e20 and 1e20, and the kept width is from 1e-20 to 1e20. This may also be off by 1e-13 of the stretch's largest absolute value, at that scale. That's tiny for most data, but at a scale of 8 it's 800 for an outlier of 1e15. So in such an outlier's own stretch, the scale is only tested.
 
 The claims are on each call, and in laws.stet. rules.stet, tick_rules.stet and ticking/proofs/ define their terms, and planning/proofs/ has the lemmas about rounding. Your own `stet prove` or release proves again that the package can't panic, which takes about a minute the first time. slow/importer.sh tries that, with the examples above.
 
@@ -184,9 +196,9 @@ The claims are on each call, and in laws.stet. rules.stet, tick_rules.stet and t
 - That every gap in the data is found, and that the markers and the scale stay as they were when allowing more breaks cuts nothing more.
 - The gains and the shared scale at more extreme sizes, from 2^-1000 to 2^1000.
 - At any size, a marker is never shorter than `marker`, and so never has no size. Adding up the lengths as F64s gives exactly `length`. These two are `tested claim`s, which the tests try on the axes that they plan.
-- The lowest and highest values are drawn at the very ends of the axis.
+- The lowest and highest values are drawn at the very ends of the axis, or in the middle if they're the same.
 - Each margin has its size, and the two mappings undo each other, both to within rounding.
-- Where a line meets a break or the end of an axis, its other coordinate is on the line. If neither axis shows all of a line, that its pieces are in order, and none is left out or added. These are compared with the true line in big integers, with outliers and ends as far away as 9e307.
+- Where a line meets a break or the end of an axis, its other coordinate is on the line. If neither axis shows all of a line, that its pieces are in order, and none is left out or added. These are compared with the true line in big integers, with outliers and ends as far away as 9e307. They can fail for a line whose ends are over 1e400 times as far apart as the data is wide.
 - Which step is the main one, each stretch's lead, that every multiple is found, and the order of the ticks' turns. These are compared with a model in whole numbers, for numbers and times. Multiples are also compared with exact fractions, up to 2^56 steps from the origin.
 - That pinning leaves the main step and the leads as they were, and that a pinned value with no tick takes no room. These are compared with the same model. Examples check that a pinned -0 becomes 0.
 - That `ticks` only refuses a step when one that's out of range is needed. The proofs alone would let it refuse any axis with more than one value.
