@@ -6,7 +6,7 @@
 ### What I tried
 All of it went through a caller that isn't committed, and a model in exact fractions that I wrote for this review.
 - 30,000 random axes, each with its ticks: whole numbers, decimals, times with offsets, many ties, outliers up to 1e40, sizes from 1e-280 to 1e280, margins of 0, and pins that were repeated, crowded, hidden or -0. Every break and tick matched the model.
-- 68,000 lines across pairs of such axes, and `value_at` at random positions. All matched.
+- 68,000 lines across pairs of such axes, and `value_at` at random positions. All matched. I left axes with a single value out of that count: there a line runs on to the end of the axis and is `:clipped`, as a bar is, where my model drew a dot.
 - By hand: bars, single values, pins at a marker's edge, the largest and smallest floats, and which of several bad arguments is reported. The demo's SVG parses, and slow/importer.sh passes.
 - Speed: planning a million values took up to 0.3 s, a million ticks 0.2 s, the ticks of 100,000 stretches 0.3 s, and 100,000 pins on a small axis under 0.02 s. One line across a million breaks on both axes took 10 s.
 
