@@ -1,9 +1,7 @@
 # Notes
 
 ## Open questions about the spec
-The ticket on pins says that each pinned value gets a tick. In two cases that would break a rule below, which the ticket doesn't lift, so the rule is kept.
-- **Should two pinned values that are closer than the spacing both get ticks?** Rule 9 forbids it. For now the pinned values take turns from low to high, and one that's too close to a pinned tick that's kept gets none. So if 33 and 34 are 8 apart and the spacing is 40, only 33 gets a tick. The call could fail instead.
-- **What should a pinned value get if a break hides it, or it's off the axis?** Rule 10 forbids a tick, and pinning mustn't change the axis. For now it gets none, and takes no room from other ticks. Protecting the value keeps it in view. The call could fail here too.
+None.
 
 ## Rules that must always hold
 1. A break never hides one of my values, any part of one of my ranges, or a value that I protected.
