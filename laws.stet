@@ -28,6 +28,15 @@ pub proof fn later_positions_never_have_smaller_values(axis: Axis, earlier: F64,
   }
 }
 
+// Data that's all one single point is drawn as a single value is.
+pub proof fn a_single_point_is_drawn_in_the_middle(axis: Axis, value: F64, position: F64) {
+  require is_single_point(axis.low(), axis.high())
+
+  claim axis.stretches.size == 1 and axis.scale() == F64.infinity()
+  claim if axis.low() <= value <= axis.high() { axis.position_of(value) == axis.length / 2.0 }
+  claim if 0.0 <= position <= axis.length { axis.value_at(position) == axis.low() }
+}
+
 // Allowing more breaks restores no gap. If some weren't used, it cuts no other gap either.
 pub proof fn more_breaks_restore_no_gap(
   values: [F64],

@@ -53,6 +53,11 @@ pub spec fn Problem.is_true_of_data(
   }
 }
 
+// Whether the data from low to high differs by no more than 1e-13 of its size.
+pub spec fn is_single_point(low: F64, high: F64) -> Bool {
+  (high - low) * 1e13 <= low.abs() or (high - low) * 1e13 <= high.abs()
+}
+
 // The width of the values that are left once the cut gaps are taken out.
 pub spec fn Axis.kept_width(self) -> F64 { layout.data_width(@stretches, @stretches.size) }
 

@@ -31,7 +31,7 @@ pub fn Axis.ticks(
   claim if fails :bad_pinned(at) { is_first_not_finite(at, pinned) }
   claim if fails problem {
     problem is :bad_spacing | :bad_offset | :bad_pinned(_)
-      or (problem is :step_too_small | :step_too_large and @low() < @high())
+      or (problem is :step_too_small | :step_too_large and not is_single_point(@low(), @high()))
   }
 
   // No tick is hidden, off the axis or inside a marker.

@@ -1,5 +1,8 @@
 // Axes whose data is all one single point.
-import brokenaxis { Axis, BarEnd, BarPiece, Options, Point, Tick, split_line }
+import brokenaxis {
+  Axis, BarEnd, BarPiece, LineEnd, LinePiece, Options, Point, Range, Tick, Unit, split_line,
+}
+import ./samples { Few, outlier_axis }
 
 const usual = Options { length: 400.0, max_breaks: 2, min_gain: 200.0 }
 
@@ -43,4 +46,65 @@ test "times since 1970 are flat within about 0.18 ms" {
   start = 1_799_020_800.0
   expect Axis.new([start, start + 0.000_17], usual).position_of(start) == 200.0
   expect Axis.new([start, start + 0.000_19], usual).position_of(start) == 0.0
+}
+
+// At any normal size, this many floats in a row are within 1e-13 of it.
+type Spread = Int where 0 <= it <= 450
+type Significand = Int where 1 <= it <= 99
+type Exponent = Int where -305 <= it <= 305
+
+// The floats from a round number to a few steps above it.
+data Cluster { digits: Significand, exponent: Exponent, is_negative: Bool, spread: Spread }
+
+fn Cluster.value(self, steps: Int) -> F64 {
+  lowest = F64.from_decimal(if @is_negative { -@digits } else { @digits }, @exponent)
+  F64.from_ordered_bits(u64(i128(lowest.ordered_bits()) + steps))
+}
+
+test "any single point is drawn in the middle, with one tick" (
+  cluster: Cluster,
+  max_breaks: Few,
+  unit: Unit,
+) {
+  (low, high) = (cluster.value(0), cluster.value(cluster.spread))
+  ranges = [Range { from: cluster.value(cluster.spread / 3), to: low }]
+  options = Options { length: 400.0, max_breaks, min_gain: 0.0 }
+  axis = Axis.new([cluster.value(cluster.spread / 2)], options, ranges, protected: [high])
+
+  expect (axis.low(), axis.high(), axis.scale()) == (low, high, F64.infinity())
+  for steps in 0..=cluster.spread { expect axis.position_of(cluster.value(steps)) == 200.0 }
+  for position in 0..=400 { expect axis.value_at(F64(position)) == low }
+  for spacing in [0.0004, 40.0, 1e308] {
+    expect axis.ticks(spacing, unit)
+      == [Tick { value: low, position: 200.0, step: 0.0, stretch: 0 }]
+  }
+}
+
+type Steps = Int where -20 <= it <= 470
+
+test "a line that's cut within a single point is in the middle there, wherever it ends" (
+  cluster: Cluster,
+  from: Steps,
+  to: Steps,
+) {
+  flat = Axis.new([cluster.value(0), cluster.value(cluster.spread)], usual)
+  (first, last) = (cluster.value(from), cluster.value(to))
+  across =
+    split_line(outlier_axis(), flat, Point { x: 0.0, y: first }, Point { x: 1000.0, y: last })
+  up = split_line(flat, outlier_axis(), Point { x: first, y: 0.0 }, Point { x: last, y: 1000.0 })
+
+  // The other axis's marker starts 42 thousandths of the way along the line, and ends at 998.
+  var cuts = List<LineEnd>()
+  for (along, position) in [(42, 84.0), (998, 96.0)] {
+    if 0 <= 1000 * from + along * (to - from) <= 1000 * cluster.spread {
+      cuts.push(LineEnd { x: position, y: 200.0, edge: :cut })
+    }
+  }
+
+  expect cut_ends(across) == cuts
+  expect cut_ends(up) == cuts.map(end => LineEnd { ..end, x: end.y, y: end.x })
+}
+
+fn cut_ends(pieces: [LinePiece]) -> List<LineEnd> {
+  pieces.flat_map(piece => [piece.from, piece.to]).filter(end => end.edge is :cut)
 }

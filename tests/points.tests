@@ -2,7 +2,7 @@
 import brokenaxis { Axis, Options, Range }
 import ./samples { Few, Number }
 
-test "copies that differ by rounding are drawn together, beside any other value" (
+test "copies that differ by rounding are drawn together, alone or beside any other value" (
   copies: [(Number, Few); 4],
   max_breaks: Few,
   min_gain: Few,
@@ -13,8 +13,6 @@ test "copies that differ by rounding are drawn together, beside any other value"
     for _ in 0..steps { rounded = rounded.nextafter(0.0) }
     (number.value(), rounded)
   })
-
-  if pairs.all(pair => pair.0 == pairs[0].0) { return }
 
   options = Options { length: 400.0, max_breaks, min_gain: 30.0 * F64(min_gain) }
   axis = Axis.new(pairs.flat_map(((value, rounded)) => [value, rounded]), options)
