@@ -9,21 +9,22 @@ None.
 3. No other choice of breaks that passes the rules in README.md would draw my data larger, to within rounding.
 4. All the kept stretches are drawn at one scale, and a larger value is never drawn before a smaller one.
 5. The stretches and the markers add up exactly to the length of my axis.
-6. A position leads back to the value that's drawn there.
+6. A position leads back to the value that's drawn there. If my data is all one single point, that's its lowest value.
 7. No bar or line is drawn through a marker, and none loses a part that the axis shows.
 8. Allowing more breaks never restores a gap that was cut. If I got fewer breaks than I allowed, allowing more changes nothing.
 9. No two ticks are closer than my spacing, even across a marker, and none is left out unless it's too close to one that's kept. A distance that falls short by under a millionth of the spacing is enough.
 10. No tick is hidden, off the axis or inside a marker. Each is just where the axis draws its value.
 11. A pinned tick never gives way to a lead or a multiple.
 12. With nothing pinned, which is the default, the ticks are just those that the leads and the multiples give.
+13. Data that's all one single point is drawn in the middle of its axis.
 
 ## Other rules that a user would notice
 - A bar occupies only its end, or it could never cross a break. Give that as a value, and protect its baseline. A range is for what must stay in one piece.
-- The rule on single points only keeps gaps from being cut. If all of an axis's data is one such point, as with just 0.3 and 0.1 + 0.2, the axis has no breaks, and its lowest and highest values are still at its ends.
+- On an axis that's all one single point, a bar or line that goes beyond the point runs on to the end of the axis, and is `:clipped` there. If the other axis stops a line inside the point, it stops in the middle.
 - Of two gaps whose widths are equal as F64s, the lower is cut first.
 - A break hides only what's strictly between its `low` and `high`, so those two values are drawn, at the marker's edges to within their own rounding.
-- Margins are only kept beside markers. The lowest and highest values are at the very ends of the axis.
-- An axis with a single value draws it in the middle, and its `scale()` is infinite. So is that of an axis whose data is so narrow that the scale overflows.
+- Margins are only kept beside markers. The lowest and highest values are at the very ends of the axis, unless they're one single point.
+- `scale()` is also infinite if the data isn't a single point, but is so narrow that the scale overflows.
 - A marker can't have a size of 0, since nobody could see the break. One that's too large to fit just means no breaks.
 - So that lengths add up exactly, `marker` and `margin` are rounded up to a multiple of the step between floats at `length`. Whole numbers and halves don't change.
 - Next to a value so large that a margin's worth of difference rounds away, the margin is still drawn in full. That stretch's `low` and `high` can then be equal, and `position_of` puts them where the value is, a margin away from the marker.
@@ -32,8 +33,8 @@ None.
 - A line is placed as exactly beside a huge outlier as anywhere else, unless its ends are more than 1e400 times as far apart as the data is wide.
 - Values whose difference overflows an F64, such as -1e308 and 1e308, are refused on one axis or in one line.
 - Two multiples are equally near the middle of a stretch's data if they are so in decimal, where all four numbers have at most 15 digits. So the lead of 0.1 to 0.4 is 0.2, though as floats 0.3 is a hair nearer. Longer numbers are compared exactly, as floats.
-- A multiple is wherever its rounded value is. Where floats are farther apart than the step, several multiples share a value, and make at most one tick. So an axis of just 0.3 and 0.1 + 0.2 has a tick at each.
+- A multiple is wherever its rounded value is. Where floats are farther apart than the step, several multiples share a value, and make at most one tick.
 - A tick's value is never -0, even if that's the lone value of its stretch.
 - The limits of 1e-300 and 1e300 on a step are in the values' unit. A lead that needs too small a step fails the call, even if it wouldn't have been kept.
-- Plain numbers ignore a clock's offset. An offset or a spacing that's out of range is refused all the same, even on an axis with a single value.
+- Plain numbers ignore a clock's offset. An offset or a spacing that's out of range is refused all the same, even on an axis that's all one single point.
 - A value that's pinned twice gets one tick, and so do 0 and -0.

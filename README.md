@@ -62,7 +62,9 @@ Planning sorts the data, and takes 0.1 to 0.2 s for a million values, however ma
 The gaps take turns, from the widest down. Of two that are equally wide, the lower goes first. A gap's **gain** is the length that it has at its turn, with just the earlier gaps cut, less its marker and two margins. It's cut if that gain is at least `min_gain` and more than nothing, and `max_breaks` isn't yet reached. The first gap that isn't cut ends the search.
 
 ### Single points
-A gap also isn't cut if that would leave only single points, which have no scale to share, and that ends the search too. So an axis with just two values is never broken. A stretch counts as a single point if its lowest and highest data differ by no more than 1e-13 times the larger of their absolute values. Margins aren't data. The rule only decides whether to cut, and merges and moves no value. So 0, 0.3, 0.1 + 0.2 and 1 get just one break, above the middle two, which are drawn together.
+A gap also isn't cut if that would leave only single points, which have no scale to share, and that ends the search too. So an axis with just two values is never broken. A stretch counts as a single point if its lowest and highest data differ by no more than 1e-13 times the larger of their absolute values. Margins aren't data. So 0, 0.3, 0.1 + 0.2 and 1 get just one break, above the middle two, which are drawn together.
+
+If all of an axis's data, with its ranges and protected values, is one single point, the axis is **flat**. It still reaches from its lowest value to its highest, but every value in that span is drawn in the middle, as 0.3 and 0.1 + 0.2 are at 200 on an axis of 400. Its `scale()` is infinite, and every position leads back to its lowest value. **Real differences that small are drawn flat too,** such as times since 1970 that are within about 0.18 ms of each other. To see those, subtract the start from each first.
 
 The package can't know which differences matter. Any larger one, such as 0.3 against 0.301, or 0 against 1e-17, is taken as real and may fill the axis: with two breaks on an axis of 400, the values 0, 0.3, 0.301 and 1 are drawn at 0, 24, 376 and 400. To prevent that, give a `Range` that has to stay whole, such as 0 to 0.3, or lower `max_breaks`, here to 1. Either keeps a wider stretch, which then sets the scale.
 
@@ -116,7 +118,7 @@ Each stretch puts forward one tick, its **lead**, from its lowest data to its hi
 
 The ticks then take turns. First come any [pinned values](#pinning-a-value), and then the leads: the lowest stretch's, the highest's, and the others from low to high. Then come the other multiples of the main step that the axis shows, margins included, from low to high. A tick is kept if it's at least the spacing from every one kept before it. So above, 40 is left out, being only 80 from 943.
 
-The call fails with a `Problem` if the spacing isn't finite or is under a millionth of the axis's length, if the offset is a day or more either way, if a pinned value isn't finite, or if a step under 1e-300 or over 1e300 is needed. It reports the first of those that applies. An axis with a single value needs no step, and has just its lead. A million ticks take about 0.1 s, and a hundred thousand stretches up to 0.2 s, whatever the size of their values.
+The call fails with a `Problem` if the spacing isn't finite or is under a millionth of the axis's length, if the offset is a day or more either way, if a pinned value isn't finite, or if a step under 1e-300 or over 1e300 is needed. It reports the first of those that applies. A flat axis needs no step and has no multiples, so its one tick is its lead or a pin. A million ticks take about 0.1 s, and a hundred thousand stretches up to 0.2 s, whatever the size of their values.
 
 ### Pinning a value
 To label a threshold that isn't round, or a baseline that an outlier would crowd out, pin it. Give the `pinned` values in any order, in the same unit as the axis's values. They needn't be data. Pinning doesn't change the axis, so protect a value too if it has to be in view whatever the data is.
@@ -156,7 +158,7 @@ These hold for all inputs, rounding included.
 - No call panics, unless memory runs out.
 - `Axis.new` refuses just an option that's out of range, a number that isn't finite, an axis with nothing on it, or two values whose difference overflows. Its `Problem` gives a true reason, and any index in it is that of a bad item.
 - `split_bar` refuses just an end that isn't finite. `split_line` refuses just that, or ends whose difference overflows.
-- `ticks` refuses a bad spacing, a bad offset or a pinned value that isn't finite. It reports the first of those that applies, with the index of the first bad pinned value. Otherwise it can only fail over a step, and never on an axis with a single value. That the step really is out of range is only tested.
+- `ticks` refuses a bad spacing, a bad offset or a pinned value that isn't finite. It reports the first of those that applies, with the index of the first bad pinned value. Otherwise it can only fail over a step, and never on a flat axis. That the step really is out of range is only tested.
 
 **Breaks and positions**
 - An axis reaches from the lowest thing that it was given to the highest.
@@ -166,6 +168,7 @@ These hold for all inputs, rounding included.
 - The stretches and markers lie end to end from 0 to `length`, so in exact numbers their lengths add up to it. No stretch ends before it starts.
 - A larger value is never drawn before a smaller one, and a later position never has a smaller value.
 - No value is drawn inside a marker, and no position leads to a hidden value.
+- If an axis's data is all one single point, it has no break, and `position_of` puts every value in its span in the middle. Its scale is infinite, and every position on it leads to its lowest value.
 
 **Bars and lines**
 - No piece of a bar or a line is drawn through a marker.
@@ -186,7 +189,7 @@ These hold for all inputs, rounding included.
 The prover can only bound rounding where numbers have a range. So these three are proved for a `length` from 1e-9 to 1e9, and each to within 1e-12 times that length. The **kept width** is the highest value less the lowest, less the gaps that are cut.
 - Each marker is as long as `marker`.
 - Each break gains at least `min_gain`, if the kept width at its turn is from 1e-21 to 1e40. That the planner adds that width up correctly is only tested.
-- Any two values in a stretch are as far apart as `scale()` says, if that whole stretch is between -1e20 and 1e20, and the kept width is from 1e-20 to 1e20. This may also be off by 1e-13 of the stretch's largest absolute value, at that scale. That's tiny for most data, but at a scale of 8 it's 800 for an outlier of 1e15. So in such an outlier's own stretch, the scale is only tested.
+- Any two values in a stretch are as far apart as `scale()` says, if the axis isn't flat, that whole stretch is between -1e20 and 1e20, and the kept width is from 1e-20 to 1e20. This may also be off by 1e-13 of the stretch's largest absolute value, at that scale. That's tiny for most data, but at a scale of 8 it's 800 for an outlier of 1e15. So in such an outlier's own stretch, the scale is only tested.
 
 The claims are on each call, and in laws.stet. rules.stet, tick_rules.stet and ticking/proofs/ define their terms, and planning/proofs/ has the lemmas about rounding. Your own `stet prove` or release proves again that the package can't panic, which takes about a minute the first time. slow/importer.sh tries that, with the examples above.
 
@@ -196,7 +199,8 @@ The claims are on each call, and in laws.stet. rules.stet, tick_rules.stet and t
 - That every gap in the data is found, and that the markers and the scale stay as they were when allowing more breaks cuts nothing more.
 - The gains and the shared scale at more extreme sizes, from 2^-1000 to 2^1000.
 - At any size, a marker is never shorter than `marker`, and so never has no size. Adding up the lengths as F64s gives exactly `length`. These two are `tested claim`s, which the tests try on the axes that they plan.
-- The lowest and highest values are drawn at the very ends of the axis, or in the middle if they're the same.
+- The lowest and highest values are drawn at the very ends of an axis that isn't flat.
+- A flat axis has just one tick, and a line that the other axis cuts is in its middle there.
 - Each margin has its size, and the two mappings undo each other, both to within rounding.
 - Where a line meets a break or the end of an axis, its other coordinate is on the line. If neither axis shows all of a line, that its pieces are in order, and none is left out or added. These are compared with the true line in big integers, with outliers and ends as far away as 9e307. They can fail for a line whose ends are over 1e400 times as far apart as the data is wide.
 - Which step is the main one, each stretch's lead, that every multiple is found, and the order of the ticks' turns. These are compared with a model in whole numbers, for numbers and times. Multiples are also compared with exact fractions, up to 2^56 steps from the origin.

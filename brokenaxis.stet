@@ -14,6 +14,7 @@ import ./course { Course, Unrounded }
 import ./planning/choice { Budget }
 import ./planning/gaps { Interval, Survey, are_in_order }
 import ./planning/layout
+import ./planning/points { is_point }
 import ./planning/proofs/products { is_ordinary_length }
 import ./planning/scale { Scale }
 import ./planning/spacing { Spacing, is_the_marker_asked_for }
@@ -84,8 +85,14 @@ Problem is Shown {
 
 pub type Axis { pub readonly length: F64, pub readonly stretches: List<Stretch>, shared: Scale }
   claim layout.fill_axis(@stretches, @length)
-  // These are what `stretches_share_one_scale` in laws.stet rests on.
-  claim identical(@shared.width, layout.data_width(@stretches, @stretches.size))
+  // These are what the laws on the scale and on a single point in laws.stet rest on.
+  claim if is_point(@stretches[0].low, @stretches[@stretches.size - 1].high) {
+    layout.are_centered(@stretches, @length)
+      and identical(@shared.width, 0.0)
+      and @shared.room > 0.0
+  } else {
+    identical(@shared.width, layout.data_width(@stretches, @stretches.size))
+  }
   claim every stretch in @stretches { layout.is_to_scale(stretch, @shared, @length) }
 
 // Plans an axis that reaches from the lowest to the highest of all that it's given. To keep a
@@ -181,8 +188,11 @@ fn plan(survey: Survey, options: Options) -> Axis {
   budget = options.budget()
   spacing = budget.spacing
   cuts = choice.choose(survey, budget)
+
+  // A single point's width is only rounding, so it counts as none.
+  is_flat = is_point(survey.extent.low, survey.extent.high)
   shared = Scale {
-    width: choice.kept_width(survey.extent, cuts),
+    width: if is_flat { 0.0 } else { choice.kept_width(survey.extent, cuts) },
     room: spacing.distance(spacing.room_after(cuts.size)),
   }
 
@@ -309,8 +319,11 @@ pub fn Axis.low(self) -> F64 { @stretches[0].low }
 // The highest value on the axis.
 pub fn Axis.high(self) -> F64 { @stretches[@stretches.size - 1].high }
 
-// The length that a difference of 1 has in every stretch. It's infinite if the axis has only one
-// value.
+// Whether all of the data is one single point, and so is drawn in the middle.
+fn Axis.is_flat(self) -> Bool { is_point(@low(), @high()) }
+
+// The length that a difference of 1 has in every stretch. It's infinite if all of the data is one
+// single point.
 pub fn Axis.scale(self) -> F64 { @shared.room / @shared.width }
 
 // Returns the breaks from lowest to highest. Each fills the space between two stretches.

@@ -81,6 +81,7 @@ proof fn cuts_carry_over(axis: Axis, cuts: [Interval], other: Axis, others: [Int
 // can change that by a little of the axis's length, and a little of the values' own size.
 pub proof fn stretches_share_one_scale(axis: Axis, at: Size, a: F64, b: F64) {
   require axis.is_ordinary(), at < axis.stretches.size
+  require not is_single_point(axis.low(), axis.high())
 
   spec stretch = axis.stretches[at]
   spec size = max(stretch.low.abs(), stretch.high.abs())

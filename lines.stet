@@ -152,8 +152,8 @@ fn Line.add_column(self, edit pieces: List<LinePiece>, column: BarPiece, rows: [
   // A line leaves a cell where it would come in if it went the other way.
   for row in rows {
     pieces.push(LinePiece {
-      from: entry(column, row, (x, y) => @lag(x, y)),
-      to: entry(column.reversed(), row.reversed(), (x, y) => -@lag(x, y)),
+      from: @entry(column, row, (x, y) => @lag(x, y)),
+      to: @entry(column.reversed(), row.reversed(), (x, y) => -@lag(x, y)),
     })
   }
 }
@@ -161,7 +161,12 @@ fn Line.add_column(self, edit pieces: List<LinePiece>, column: BarPiece, rows: [
 fn BarPiece.reversed(self) -> BarPiece { BarPiece { from: @to, to: @from } }
 
 // Returns where a line comes into a cell. That's through the side that it reaches last.
-fn entry(column: BarPiece, row: BarPiece, lag: pure fn(BarEnd, BarEnd) -> F64) -> LineEnd {
+fn Line.entry(
+  self,
+  column: BarPiece,
+  row: BarPiece,
+  lag: pure fn(BarEnd, BarEnd) -> F64,
+) -> LineEnd {
   (x, y) = (column.from, row.from)
   if x.edge is :tip and y.edge is :tip {
     return LineEnd { x: x.position, y: y.position, edge: :tip }
@@ -169,20 +174,31 @@ fn entry(column: BarPiece, row: BarPiece, lag: pure fn(BarEnd, BarEnd) -> F64) -
 
   at_corner = lag(x, y)
   if y.edge is :tip or (x.edge is not :tip and at_corner >= 0.0) {
-    LineEnd { x: x.position, y: crossing(row, at_corner, lag(x, row.to)), edge: x.edge }
+    LineEnd { x: x.position, y: @y_axis.crossing(row, at_corner, lag(x, row.to)), edge: x.edge }
   } else {
-    LineEnd { x: crossing(column, at_corner, lag(column.to, y)), y: y.position, edge: y.edge }
+    LineEnd {
+      x: @x_axis.crossing(column, at_corner, lag(column.to, y)),
+      y: y.position,
+      edge: y.edge,
+    }
   }
 }
 
-// Returns where a line crosses one side of a cell, from its lags at that side's two ends.
-fn crossing(side: BarPiece, at_from: F64, at_to: F64) -> F64 {
+// Returns where a line crosses a cell's side along this axis, from its lags at that side's ends.
+fn Axis.crossing(self, side: BarPiece, at_from: F64, at_to: F64) -> F64 {
   claim if side.is_placed() { side.has(result) }
 
   (from, to) = (side.from.position, side.to.position)
   if at_from == 0.0 { return from }
 
-  layout.confine(from + at_from / (at_from - at_to) * (to - from), min(from, to), max(from, to))
+  // A side that's clipped reaches an end of a flat axis, but its values are all in the middle.
+  position = if @is_flat() {
+    @length / 2.0
+  } else {
+    from + at_from / (at_from - at_to) * (to - from)
+  }
+
+  layout.confine(position, min(from, to), max(from, to))
 }
 
 // Whether an end is on one of the two sides that a line can come into a cell by, and has that

@@ -117,8 +117,8 @@ internal fn Axis.candidates(
 
   pins = @pins(pinned)
 
-  // A single value has no scale to measure a step by.
-  if @low() == @high() { return Candidates { pins, leads: @leads([]), multiples: [] } }
+  // A single point has no scale to measure a step by.
+  if @is_flat() { return Candidates { pins, leads: @leads([]), multiples: [] } }
 
   all_steps = steps.all_of(unit, clock)
   main = @main_step(all_steps, spacing)
@@ -165,7 +165,7 @@ fn Axis.length_of(self, step: F64) -> F64 {
 // The steps go up to the main one.
 fn Axis.leads(self, usable: [Step]) -> List<Tick> fails Problem {
   claim if succeeds { @has_one_in_each_stretch(result) and @draws_in_order(result) }
-  claim if fails problem { problem is :step_too_small and @low() < @high() }
+  claim if fails problem { problem is :step_too_small and not @is_flat() }
 
   var ticks = List<Tick>()
   for at, stretch in @stretches {

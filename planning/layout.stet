@@ -3,6 +3,7 @@
 part proofs/layout
 
 import ./gaps { Interval, add_widths, are_in_order, kept_high, kept_low, width_of_first }
+import ./points { is_point }
 import ./proofs/products { are_in_range, is_ordinary_length, slack_of }
 import ./scale { Scale, keeps_order }
 import ./spacing {
@@ -41,6 +42,15 @@ pub spec fn fill_axis(stretches: [Stretch], length: F64) -> Bool {
     and stretches[stretches.size - 1].end == length
 }
 
+// Whether there's just one, with all of its data in the middle of the axis.
+pub spec fn are_centered(stretches: [Stretch], length: F64) -> Bool {
+  [only] = stretches else return false
+  only.occupied.low == only.low
+    and only.occupied.high == only.high
+    and only.drawn.low == length / 2.0
+    and only.drawn.high == length / 2.0
+}
+
 // Whether each stretch's data is the part of the extent between two of the cuts.
 pub spec fn lie_between(stretches: [Stretch], extent: Interval, cuts: [Interval]) -> Bool {
   every at, stretch in stretches {
@@ -69,7 +79,12 @@ pub fn lay_out(
 ) -> List<Stretch> {
   proved require are_in_order(cuts, extent)
   proved require spacing.fits(cuts.size)
-  proved require identical(scale.width, width_of_first(extent, cuts, cuts.size + 1))
+  proved require if is_point(extent.low, extent.high) {
+    cuts.size == 0 and scale.width == 0.0
+  } else {
+    identical(scale.width, width_of_first(extent, cuts, cuts.size + 1))
+  }
+
   proved require identical(scale.room, spacing.distance(spacing.room_after(cuts.size)))
   proved require if is_ordinary_length(spacing.length) { spacing.is_ordinary() }
 
@@ -82,13 +97,12 @@ pub fn lay_out(
   claim every at in 1..result.size { spacing.has_marker(result[at - 1].end, result[at].start) }
   claim every stretch in result { is_to_scale(stretch, scale, spacing.length) }
   claim lie_between(result, extent, cuts)
+  claim if is_point(extent.low, extent.high) { are_centered(result, spacing.length) }
 
-  // A single value has no scale to fill the axis with, so it goes in the middle.
-  if extent.low == extent.high {
+  // A single point has no scale to fill the axis with, so it goes in the middle.
+  if is_point(extent.low, extent.high) {
     middle = Interval { low: spacing.length / 2.0, high: spacing.length / 2.0 }
     Interval { low, high } = extent
-    prove cuts.size == 0
-    prove scale.width == 0.0 by { unfold width_of_first(extent, cuts, 1) 2 }
     return [Stretch { low, high, start: 0.0, end: spacing.length, occupied: extent, drawn: middle }]
   }
 
@@ -219,6 +233,9 @@ pub fn position_in(stretch: Stretch, value: F64, scale: Scale) -> F64 {
 
 pub fn value_in(stretch: Stretch, position: F64, scale: Scale) -> F64 {
   claim stretch.low <= result <= stretch.high
+
+  // If all of an axis's data is one single point, its lowest value stands for it.
+  if scale.width == 0.0 { return stretch.low }
 
   follow(position, stretch.drawn, stretch.occupied, stretch.values(), scale.inverse())
 }

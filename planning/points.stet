@@ -4,6 +4,8 @@ import ./gaps { Interval, Survey }
 
 // Cutting more gaps never makes a point into anything else, so a binary search will do.
 pub fn most_breaks(survey: Survey, turns: [Interval]) -> Size {
+  if is_point(survey.extent.low, survey.extent.high) { return 0 }
+
   turns.partition_point(gap => not leaves_only_points(survey, gap))
 }
 

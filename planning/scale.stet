@@ -13,7 +13,7 @@ pub fn Scale.inverse(self) -> Scale { Scale { width: @room, room: @width } }
 
 // Returns what is to new_whole as part is to whole.
 fn rescale(part: F64, whole: F64, new_whole: F64) -> F64 {
-  // An axis with a single value has a width of 0, which mustn't lead to a NaN.
+  // An axis that's one single point has a width of 0, which mustn't lead to a NaN.
   if part == 0.0 or new_whole == 0.0 { return 0.0 }
   if whole == 0.0 { return F64.infinity() }
 

@@ -47,7 +47,9 @@ test "floats of any size keep their data, their order and their total" (
 
   positions = values.map(value => axis.position_of(value) else panic("{value} is hidden"))
   expect positions.is_sorted()
-  if values[0] < values[4] { expect positions[0] == 0.0 and positions[4] == length }
+  is_point = (values[4] - values[0]) * 1e13 <= max(-values[0], values[4])
+  expect (positions[0], positions[4])
+    == if is_point { (length / 2.0, length / 2.0) } else { (0.0, length) }
   expect positions.all(position => axis.value_at(position) is not none)
 
   expect axis.split_bar(values[0], values[4]).size == axis.stretches.size

@@ -111,9 +111,9 @@ test "a single value has just its lead, and needs no step" {
   expect_ticks(ticks, [tick(value, 200.0, 0.0, 0)])
 }
 
-test "two floats in a row have a tick each, if they fill the axis" {
+test "two floats in a row have just one tick" {
   ticks = Axis.new([0.3, 0.1 + 0.2], usual).ticks(50.0)
-  expect_ticks(ticks, [tick(0.3, 0.0, 0.0, 0), tick(0.1 + 0.2, 400.0, 1e-17, 0)])
+  expect_ticks(ticks, [tick(0.3, 200.0, 0.0, 0)])
 }
 
 test "a step that falls short by under a millionth is long enough" {

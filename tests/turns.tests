@@ -96,7 +96,11 @@ test "a gap that's kept for leaving only points ends the search" {
   expect Axis.new([0.0, 1e13 - 1.0, 1e13], options).breaks().size == 0
 }
 
-test "values that count as one point aren't merged" {
-  values = [0.3, 0.1 + 0.2]
-  expect_positions(Axis.new(values, usual), values, [0.0, 400.0])
+test "the same limit decides whether a whole axis is one point" {
+  sign = each(1.0, -1.0)
+  point = [sign * (1e13 - 1.0), sign * 1e13]
+  expect_positions(Axis.new(point, usual), point, [200.0, 200.0])
+
+  wider = [sign * (1e13 - 2.0), sign * (1e13 - 1.0)].sorted()
+  expect_positions(Axis.new(wider, usual), wider, [0.0, 400.0])
 }

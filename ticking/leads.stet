@@ -11,7 +11,7 @@ pub data Lead { value: F64, step: F64 }
 // The steps go up to the main one. Returns none if no step has a multiple in the data.
 pub fn lead_of(data: Interval, steps: [Step]) -> Lead? {
   claim if result is some(lead) { data.low <= lead.value <= data.high }
-  claim if data.low == data.high { result is not none }
+  claim if is_point(data.low, data.high) { result is not none }
 
   // Adding 0 turns -0 into 0.
   if is_point(data.low, data.high) { return Lead { value: data.low + 0.0, step: 0.0 } }
