@@ -101,6 +101,31 @@ test "with no offset, times are round in UTC" {
   expect_ticks(working_days(1.0).ticks(60.0, :seconds), expected)
 }
 
+// Expects a window of time to have a tick at each step. Both are given in milliseconds.
+fn expect_even_ticks(unit: Unit, window: Int, step: Int) {
+  start = 1_799_020_800_000
+  exponent = if unit is :seconds { -3 } else { 0 }
+  times = List.filled_by(window / step + 1, at => F64.from_decimal(start + at * step, exponent))
+  ticks = Axis.new([times[0], times[times.size - 1]], Options { ..usual, min_gain: 200.0 })
+    .ticks(40.0, unit)
+
+  expect ticks.map(it => it.value) == times
+  for at, found in ticks {
+    expect found.step == F64.from_decimal(step, exponent)
+    expect found.position.is_near(400.0 * F64(at * step) / F64(window), 0.01)
+  }
+}
+
+test "times get the next step, if rounding would make their ticks ragged" {
+  (window, step) = each((10, 2), (200, 50))
+  expect_even_ticks(:seconds, window, step)
+}
+
+test "otherwise they keep a step that's just as long as the spacing" {
+  expect_even_ticks(:seconds, 1000, 100)
+  expect_even_ticks(:milliseconds, 10, 1)
+}
+
 test "plain numbers ignore an offset" {
   expect two_outliers().ticks(40.0, offset: 3) == two_outliers().ticks(40.0)
 }
