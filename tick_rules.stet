@@ -34,6 +34,22 @@ spec fn Axis.has_one_in_each_stretch(self, ticks: [Tick]) -> Bool {
   ticks.size == @stretches.size and every at, tick in ticks { tick.stretch == at }
 }
 
+// Whether each two ticks that share a stretch have room, unless its data is a single point.
+internal spec fn Axis.spaces_within_stretches(self, ticks: [Tick], spacing: F64) -> Bool {
+  every j in 0..ticks.size {
+    every i in 0..j {
+      ticks[i].stretch != ticks[j].stretch
+        or @has_single_point_in(ticks[j].stretch)
+        or turns.is_well_past(ticks[i].position, ticks[j].position, spacing)
+    }
+  }
+}
+
+spec fn Axis.has_single_point_in(self, at: Size) -> Bool {
+  @stretches.get(at) is some(stretch)
+    and is_single_point(layout.data_of(stretch).low, layout.data_of(stretch).high)
+}
+
 // Whether this is the index of the first number that isn't finite.
 pub spec fn is_first_not_finite(at: Int, numbers: [F64]) -> Bool {
   0 <= at < numbers.size

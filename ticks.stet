@@ -60,7 +60,12 @@ pub fn Axis.ticks(
     every tick in found.leads + found.multiples { crowd(result, tick.position, spacing) }
   }
 
-  // So no stretch is without a tick, unless another's is too close to it.
+  // One multiple never crowds out another in its stretch, unless that's a single point.
+  claim if succeeds and @candidates(spacing, unit, offset, pinned) returns found {
+    @spaces_within_stretches(found.multiples, spacing)
+  }
+
+  // No stretch is without a tick, unless another's is too close to it.
   claim if succeeds {
     result.size > 0 and (result[0].stretch == 0 or pinned.has(result[0].value))
   }

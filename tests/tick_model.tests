@@ -1,7 +1,7 @@
 // Compares the ticks with a slow model of the rules in README.md. It works in whole numbers of a
 // small quantum, tries every step and every multiple, and measures each tick against all the
 // others.
-import brokenaxis { Axis, Options, Range, Tick, Unit }
+import brokenaxis { Axis, Options, Range, Stretch, Tick, Unit }
 import ./samples { Digits, Few, Tenths }
 
 // A quantum is 10^exponent in the values' unit. For times, it's a microsecond.
@@ -47,11 +47,18 @@ data Case {
   count: Few,
   max_breaks: Few,
   margin: Few,
+  // So many of the items are measured from `recently`, and the rest from 0.
+  recent_items: Few,
 }
 
+// A time in 2027. As a float, a value that's this large is rounded by up to 0.2 quanta.
+const recently = 1_799_020_800 * second
+
 fn Case.spans(self) -> List<(Int, Int)> {
-  @items[..min(@count + 1, 5)].map(item => {
-    low = (item.start * 10.pow(item.remoteness / 2) + item.nudge) * 10.pow(@power)
+  List.filled_by(min(@count + 1, 5), at => {
+    item = @items[at]
+    origin = if at < @recent_items { recently } else { 0 }
+    low = origin + (item.start * 10.pow(item.remoteness / 2) + item.nudge) * 10.pow(@power)
     (low, low + item.width * item.width * 10.pow(@power))
   })
 }
@@ -84,25 +91,51 @@ fn Case.lead(self, low: Int, high: Int, main: Int) -> (Int, Int) {
 
 fn reaches(distance: F64, spacing: F64) -> Bool { distance > spacing - spacing / 1e6 }
 
+// Returns the lowest and highest data in a stretch.
+fn Case.data_in(self, stretch: Stretch) -> (Int, Int) {
+  data = @spans().filter(span => stretch.low <= @kind.value(span.0) <= stretch.high)
+  low = data.map(span => span.0).min() else panic("no data")
+  high = data.map(span => span.1).max() else panic("no data")
+  (low, high)
+}
+
+// Returns the multiples that a stretch shows, of a step that's long enough.
+fn Case.multiples_in(self, axis: Axis, stretch: Stretch, step: Int) -> List<Int> {
+  // A single value needs no step. Otherwise a margin is less than 100 steps wide.
+  if axis.low() == axis.high() { return [] }
+
+  (low, high) = @data_in(stretch)
+  @multiples(step, low - step * 100, high + step * 100)
+    .filter(multiple => stretch.low <= @kind.value(multiple) <= stretch.high)
+}
+
+fn Case.crowds_itself(self, axis: Axis, step: Int, spacing: F64) -> Bool {
+  for stretch in axis.stretches {
+    (low, high) = @data_in(stretch)
+    if low == high { continue }
+
+    positions = @multiples_in(axis, stretch, step)
+      .map(multiple => axis.position_of(@kind.value(multiple)) else panic("{multiple} is hidden"))
+    for at, position in positions {
+      if positions[..at].any(earlier => not reaches(position - earlier, spacing)) { return true }
+    }
+  }
+
+  false
+}
+
 fn Case.ticks_by_the_rules(self, axis: Axis, spacing: F64, pinned: [Int] = []) -> List<Tick> {
-  main = @kind.steps().first_where(step => reaches(@kind.value(step) * axis.scale(), spacing))
-    else panic("no step is long enough")
+  long_enough = @kind.steps().filter(step => reaches(@kind.value(step) * axis.scale(), spacing))
+  main = long_enough.first_where(step => not @crowds_itself(axis, step, spacing))
+    else panic("no step will do")
 
   var leads = List<(Int, Int, Size)>(), others = List<(Int, Int, Size)>()
   for at, stretch in axis.stretches {
-    data = @spans().filter(span => stretch.low <= @kind.value(span.0) <= stretch.high)
-    low = data.map(span => span.0).min() else panic("no data")
-    high = data.map(span => span.1).max() else panic("no data")
+    (low, high) = @data_in(stretch)
     (lead, step) = @lead(low, high, main)
     leads.push((lead, step, at))
-
-    // A single value needs no step. Otherwise a margin is less than 100 steps wide.
-    if axis.low() == axis.high() { continue }
-    reach = main * 100
-    for multiple in @multiples(main, low - reach, high + reach) {
-      if multiple != lead and stretch.low <= @kind.value(multiple) <= stretch.high {
-        others.push((multiple, main, at))
-      }
+    for multiple in @multiples_in(axis, stretch, main) {
+      if multiple != lead { others.push((multiple, main, at)) }
     }
   }
 
@@ -132,6 +165,17 @@ test "the ticks are those that the rules give" (case: Case, more_spacing: Tenths
   for spacing in [2.0, 9.5, 20.0, 40.0, 77.0, 1000.0, 3.0 + F64(more_spacing)] {
     expect axis.ticks(spacing, case.kind.unit, case.offset)
       == case.ticks_by_the_rules(axis, spacing)
+  }
+}
+
+test "so are they when a step is just as long as the spacing" (case: Case) {
+  // Narrow data that's far from 0 is rounded the most.
+  narrow = Case { ..case, power: 4 }
+  axis = narrow.axis()
+  lengths = case.kind.steps().map(step => case.kind.value(step) * axis.scale())
+  for spacing in lengths.filter(length => 2.0 <= length <= 400.0) {
+    expect axis.ticks(spacing, case.kind.unit, case.offset)
+      == narrow.ticks_by_the_rules(axis, spacing)
   }
 }
 
