@@ -109,7 +109,9 @@ fn main() {
 
 Times count from 1970 in UTC. `offset` is how many whole seconds your clock is ahead of UTC, in either unit, and multiples count from the start of 1970 on that clock. **Months and daylight saving aren't handled.** Long steps are counted in days, so they don't fall on the first of a month or a year, and one offset holds for the whole axis.
 
-The **main step** is the smallest whose length is at least the spacing, and it's the same for every stretch. Here and below, a distance that falls short by under a millionth of the spacing is enough. A multiple's value is the F64 nearest to the exact decimal, such as 0.3, and so is a step, in the values' unit.
+The **main step** is the smallest whose length is at least the spacing, and whose own multiples don't crowd each other. It's the same for every stretch. Here and below, a distance that falls short by under a millionth of the spacing is enough. A multiple's value is the F64 nearest to the exact decimal, such as 0.3, and so is a step, in the values' unit.
+
+That rounding can draw two multiples closer than their step is long. They **crowd each other** if they have different values, are in one stretch, and are too close to both be kept. Margins count, but a stretch whose data is a single point doesn't. So on an axis of 400 with a spacing of 40, the seconds from 1799020800 to 1799020800.01 get a tick every 2 ms, since some milliseconds are only 39.997 apart.
 
 Each stretch puts forward one tick, its **lead**, from its lowest data to its highest. Protected values and ranges are data, and margins aren't.
 - If that data is a [single point](#single-points), as a lone outlier is, the lead is its lowest value, with a step of 0.
@@ -182,6 +184,7 @@ These hold for all inputs, rounding included.
 - No tick is hidden, off the axis or inside a marker. Each is in the stretch that it names, just where `position_of` puts its value. For a lead or a multiple, that rests on a check of its value on every call.
 - Each pinned value that the axis shows has a tick at that value, with a step of 0, unless it's too close to the tick of a lower pinned value. So it never gives way to a lead or a multiple.
 - A lead or a multiple that was found is only left out if it's too close to a tick that's kept. That the right ones are found, with round values and the right `step`, is only tested.
+- In a stretch whose data isn't a single point, no two of the multiples that were found are too close to both be kept. That rests on a check of the main step on every call.
 - Every stretch has a tick in it, or less than the spacing away. The first tick is in the lowest stretch, or at a pinned value.
 
 **Sizes**
@@ -205,5 +208,5 @@ The claims are on each call, and in laws.stet. rules.stet, tick_rules.stet and t
 - Where a line meets a break or the end of an axis, its other coordinate is on the line. If neither axis shows all of a line, that its pieces are in order, and none is left out or added. These are compared with the true line in big integers, with outliers and ends as far away as 9e307. They can fail for a line whose ends are over 1e400 times as far apart as the data is wide.
 - Which step is the main one, each stretch's lead, that every multiple is found, and the order of the ticks' turns. These are compared with a model in whole numbers, for numbers and times. Multiples are also compared with exact fractions, up to 2^56 steps from the origin.
 - That pinning leaves the main step and the leads as they were, and that a pinned value with no tick takes no room. These are compared with the same model. Examples check that a pinned -0 becomes 0.
-- That `ticks` only refuses a step when one that's out of range is needed. The proofs alone would let it refuse any axis with more than one value.
+- That `ticks` only refuses a step when one that's out of range is needed. The proofs alone would let it refuse any axis that isn't flat.
 - That a `Problem` from `Axis.new` names the first bad item, and the wording of each `Problem`'s message.

@@ -35,7 +35,7 @@ spec fn Axis.has_one_in_each_stretch(self, ticks: [Tick]) -> Bool {
 }
 
 // Whether each two ticks that share a stretch have room, unless its data is a single point.
-internal spec fn Axis.spaces_within_stretches(self, ticks: [Tick], spacing: F64) -> Bool {
+spec fn Axis.spaces_within_stretches(self, ticks: [Tick], spacing: F64) -> Bool {
   every j in 0..ticks.size {
     every i in 0..j {
       ticks[i].stretch != ticks[j].stretch
@@ -131,6 +131,18 @@ proof fn positions_order_the_values(axis: Axis, ticks: [Tick], spacing: F64) {
   } by {
     are_drawn_in_order(axis, ticks[j], ticks[i])
   }
+}
+
+proof fn neighbors_space_a_stretch(axis: Axis, ticks: [Tick], spacing: F64) {
+  require 0.0 < spacing < F64.infinity(), axis.draws_in_order(ticks)
+  require every at in 1..ticks.size {
+    not axis.crowd_in_a_stretch(ticks[at - 1], ticks[at], spacing)
+  }
+
+  claim axis.spaces_within_stretches(ticks, spacing)
+
+  values_order_the_positions(axis, ticks)
+  turns.farther_is_still_enough(spacing)
 }
 
 proof fn pins_are_honored(axis: Axis, ticks: [Tick], pins: [Tick], pinned: [F64], spacing: F64) {

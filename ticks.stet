@@ -60,12 +60,7 @@ pub fn Axis.ticks(
     every tick in found.leads + found.multiples { crowd(result, tick.position, spacing) }
   }
 
-  // One multiple never crowds out another in its stretch, unless that's a single point.
-  claim if succeeds and @candidates(spacing, unit, offset, pinned) returns found {
-    @spaces_within_stretches(found.multiples, spacing)
-  }
-
-  // No stretch is without a tick, unless another's is too close to it.
+  // So no stretch is without a tick, unless another's is too close to it.
   claim if succeeds {
     result.size > 0 and (result[0].stretch == 0 or pinned.has(result[0].value))
   }
@@ -115,6 +110,9 @@ internal fn Axis.candidates(
     @draws_in_order(result.leads) and @draws_in_order(result.multiples)
   }
 
+  // One multiple never crowds out another in its stretch, unless that's a single point.
+  claim if succeeds { @spaces_within_stretches(result.multiples, spacing) }
+
   // The millionth can round to 0.
   if not (spacing.is_finite() and spacing > 0.0 and spacing >= @length / 1e6) { fail :bad_spacing }
   clock = steps.Offset.of(offset) else fail :bad_offset
@@ -126,8 +124,8 @@ internal fn Axis.candidates(
   if @is_flat() { return Candidates { pins, leads: @leads([]), multiples: [] } }
 
   all_steps = steps.all_of(unit, clock)
-  main = @main_step(all_steps, spacing)
-  Candidates { pins, leads: @leads(all_steps[..=main]), multiples: @multiples_of(all_steps[main]) }
+  (main, multiples) = @main_step(all_steps, spacing)
+  Candidates { pins, leads: @leads(all_steps[..=main]), multiples }
 }
 
 // Returns a tick for each pinned value that the axis shows, from lowest to highest.
@@ -153,12 +151,50 @@ fn Axis.pin_at(self, value: F64) -> Tick? {
   @tick_at(value + 0.0, 0.0, at)
 }
 
-// Returns the index of the smallest step that's long enough.
-fn Axis.main_step(self, all_steps: [Step], spacing: F64) -> Size fails Problem {
-  if is_enough(@length_of(steps.too_small), spacing) { fail :step_too_small }
-  main = all_steps.partition_point(step => not is_enough(@length_of(step.size), spacing))
-  if main == all_steps.size { fail :step_too_large }
-  main
+// Returns the index of the smallest step that leaves room for its multiples, and those multiples.
+fn Axis.main_step(self, all_steps: [Step], spacing: F64) -> (Size, List<Tick>) fails Problem {
+  proved require 0.0 < spacing < F64.infinity()
+
+  // The steps below this one needn't be tried. If they're long enough, its multiples can only crowd
+  // each other where they're floats in a row, and then theirs do too.
+  if @spaced_multiples(steps.too_small, spacing) is not none { fail :step_too_small }
+
+  first = all_steps.partition_point(step => not is_enough(@length_of(step.size), spacing))
+  for at in first..all_steps.size {
+    multiples = @spaced_multiples(all_steps[at], spacing) else continue
+    return (at, multiples)
+  }
+
+  fail :step_too_large
+}
+
+// Returns none if the step is too short, or if rounding makes its multiples crowd each other.
+fn Axis.spaced_multiples(self, step: Step, spacing: F64) -> List<Tick>? {
+  proved require 0.0 < spacing < F64.infinity()
+
+  claim if result is some(ticks) {
+    @draws_in_order(ticks) and @spaces_within_stretches(ticks, spacing)
+  }
+
+  if not is_enough(@length_of(step.size), spacing) { return none }
+
+  multiples = @multiples_of(step)
+  for at in 1..multiples.size {
+    if @crowd_in_a_stretch(multiples[at - 1], multiples[at], spacing) { return none }
+  }
+
+  proof neighbors_space_a_stretch(self, multiples, spacing)
+  multiples
+}
+
+// Whether two ticks are too close together, in one stretch whose data isn't a single point.
+fn Axis.crowd_in_a_stretch(self, lower: Tick, higher: Tick, spacing: F64) -> Bool {
+  require higher.stretch < @stretches.size
+
+  data = layout.data_of(@stretches[higher.stretch])
+  lower.stretch == higher.stretch
+    and not is_point(data.low, data.high)
+    and not turns.have_room(lower, higher, spacing)
 }
 
 // A step may be far longer than the axis, where Scale.distance_of could overflow on the way.

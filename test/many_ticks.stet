@@ -43,6 +43,10 @@ fn fill_one_stretch() {
     insist(tick.value == F64(at) / 1e6, "it's the nearest float")
   }
 
+  recent = Axis.new([1_799_020_800.0, 1_799_021_800.0], options)
+  even = timed_ticks("a million crowded multiples", recent, 0.0004, :seconds)
+  insist(even.size == 500_001 and even.all(tick => tick.step == 0.002), "the next step is used")
+
   for exponent in [9, 20, 295] {
     axis = Axis.new([0.0, F64.from_decimal(864, exponent)], options)
     days = timed_ticks("days to 864e{exponent}", axis, 0.004, :seconds)

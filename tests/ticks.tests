@@ -126,6 +126,26 @@ test "otherwise they keep a step that's just as long as the spacing" {
   expect_even_ticks(:milliseconds, 10, 1)
 }
 
+// Returns the main step of some times from 0 and a later range, where a millisecond is 40 long.
+// Rounding draws 1799020800 only 39.997 from the next millisecond, and that 40.006 from its next.
+fn step_beside(later: Range, early_until: F64, margin: F64) -> F64 {
+  options = Options { ..usual, length: 368.0 + 2.0 * margin, margin }
+  axis = Axis.new([], options, [Range { from: 0.0, to: early_until }, later])
+  axis.ticks(39.999, :seconds)[0].step
+}
+
+test "multiples that crowd each other in a margin count, but not those across a marker" {
+  later = Range { from: 1_799_020_800.001, to: 1_799_020_800.002 }
+  expect step_beside(later, 0.008, 44.0) == 0.002
+  expect step_beside(later, 0.008, 8.0) == 0.001
+}
+
+test "nor do those around a single point" {
+  later = Range { from: 1_799_020_800.001, to: 1_799_020_800.001 }
+  expect step_beside(later, 0.009, 44.0) == 0.001
+  expect step_beside(Range { ..later, to: 1_799_020_800.0011 }, 0.0089, 44.0) == 0.001
+}
+
 test "plain numbers ignore an offset" {
   expect two_outliers().ticks(40.0, offset: 3) == two_outliers().ticks(40.0)
 }
@@ -175,6 +195,17 @@ test "the main step has to be from 1e-300 to 1e300" {
 
 test "so does a lead's" {
   expect Axis.new([1.1e-300, 1.9e-300], usual).ticks(1000.0) fails :step_too_small
+}
+
+test "a step whose multiples crowd each other is passed over at those limits too" {
+  tiny = Axis.new([1e-290, 1.000_000_000_5e-290], usual)
+  expect tiny.ticks(39.9) fails :step_too_small
+  expect tiny.ticks(40.0)[0].step == 1e-300
+
+  // The middle multiple is drawn 0.000002 from the middle of the axis.
+  huge = Axis.new([1.000_024_74e308, 1.000_024_76e308], usual)
+  expect huge.ticks(200.000_197)[0].step == 1e300
+  expect huge.ticks(200.000_199) fails :step_too_large
 }
 
 test "the step is right where the scale or a step's length would overflow" {

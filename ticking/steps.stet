@@ -9,10 +9,10 @@ pub type Unit = numbers | seconds | milliseconds
 pub type Offset = Int where -86_400 < it < 86_400
 
 // The largest step of any unit that's too small to use. Those in use are from 1e-300 to 1e300.
-pub const too_small = 5e-301
+pub const too_small = Step.new(5, -301, 0)
 
 type Digits = Int where 1 <= it <= 43_200
-type Exponent = Int where -300 <= it <= 300
+type Exponent = Int where -301 <= it <= 300
 type Origin = Int where -86_400_000 < it < 86_400_000
 
 // Exactly digits * 10^exponent, which rounds to size. Its multiples count from the origin.

@@ -87,7 +87,7 @@ fn fill_in(kept: [Tick], candidates: [Tick], spacing: F64) -> List<Tick> {
   ticks
 }
 
-fn have_room(lower: Tick, higher: Tick, spacing: F64) -> Bool {
+pub fn have_room(lower: Tick, higher: Tick, spacing: F64) -> Bool {
   claim result == is_well_past(lower.position, higher.position, spacing)
 
   is_enough(higher.position - lower.position, spacing)
