@@ -36,6 +36,14 @@ test "equal gaps are cut from the lowest up, if the first gains enough by itself
   expect_positions(axis, [25.0, 50.0, 75.0, 100.0], [24.0, 48.0, 72.0, 400.0])
 }
 
+test "a gap that gains next to nothing isn't cut, in whole numbers or in tenths" {
+  // The first gap gains 0, 0.02 or 0.1, against a limit of 0.024.
+  (length, breaks) = each((240.0, 0), (240.2, 0), (241.0, 9))
+  parts = each(1.0, 10.0)
+  values = List.filled_by(11, at => F64(at) / parts)
+  expect Axis.new(values, Options { length, max_breaks: 20, min_gain: 0.0 }).breaks().size == breaks
+}
+
 test "a gap is measured with the wider ones cut" {
   ranges = [Range { from: 0.0, to: 50.0 }]
   axis = Axis.new([1000.0, 1e6], Options { ..usual, min_gain: 200.0 }, ranges)
