@@ -130,7 +130,8 @@ pub fn Axis.new(
     }
   }
 
-  // The gaps are cut in turn, and each gains the room that was asked for, to within rounding.
+  // The gaps are cut in turn, and each gains the room that was asked for, and more than next to
+  // nothing, to within rounding.
   claim if succeeds and survey_of(values, ranges, protected) returns survey {
     result.cuts_the_first(survey.turns())
       and if is_ordinary_length(options.length) {

@@ -101,6 +101,9 @@ internal spec fn Axis.cuts_the_first(self, turns: [Interval]) -> Bool {
   breaks <= turns.size and every gap in turns[..breaks] { @cuts(gap) }
 }
 
+// What each break has to gain: min_gain, and a thousandth of its marker and margins.
+pub spec fn Options.least_gain(self) -> F64 { max(@min_gain, (@marker + 2.0 * @margin) / 1000.0) }
+
 // The length that a gap has when the earlier ones are cut and leave some width, less what it costs.
 pub spec fn Options.gain_of(self, gap: F64, earlier: Size, width: F64) -> F64 {
   cost = @marker + 2.0 * @margin
@@ -116,7 +119,7 @@ internal spec fn Axis.each_break_gains(
   every turn, gap in turns {
     width = choice.width_at(survey, turns, turn)
     if turn < @stretches.size - 1 and 1e-21 <= width <= 1e40 {
-      options.gain_of(gap.width(), turn, width) >= options.min_gain - @tolerance()
+      options.gain_of(gap.width(), turn, width) >= options.least_gain() - @tolerance()
     }
   }
 }

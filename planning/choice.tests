@@ -57,7 +57,7 @@ fn scale_if_allowed(cut_widths: [Int], whole: Int, cost: Int, min_gain: Int) -> 
   for gap in cut_widths.sorted().reversed() {
     // At its turn, the gap takes up this much, divided by width.
     taken = gap * room
-    if taken <= cost * width or taken < (cost + min_gain) * width { return none }
+    if taken * 1000 <= cost * width * 1001 or taken < (cost + min_gain) * width { return none }
     room -= cost
     width -= gap
   }

@@ -1,6 +1,6 @@
 // Compares Axis.new with a search of every set of gaps, in whole numbers so that nothing rounds.
 import brokenaxis { Axis, Options, Range }
-import ./samples { Few }
+import ./samples { Digits, Few, Tenths }
 
 type Spot = Int where -60 <= it <= 60
 type Item = value(Spot) | protect(Spot) | range(Spot, Few)
@@ -92,7 +92,7 @@ fn Plan.each_break_gains(self, cost: Int, min_parts: Int) -> Bool {
 
     // This is the gain, times that width.
     gain = cut.width() * room - cost * width
-    gain > 0 and gain * parts >= min_parts * width
+    gain * 1000 > cost * width and gain * parts >= min_parts * width
   })
 }
 
@@ -184,4 +184,31 @@ test "a break that gains exactly min_gain is made, and no other" {
   expect Axis.new(values, Options { ..options, min_gain: options.min_gain.nextafter(99.0) })
       .breaks()
     == []
+}
+
+test "in any unit, evenly spaced decimals are cut just if that gains over a thousandth of its cost" (
+  first: Digits,
+  exponent: Digits,
+  more_gaps: Few,
+  marker: Tenths,
+  margin: Tenths,
+  lengths: Unit,
+) {
+  gaps = 2 + more_gaps
+  values = List.filled_by(gaps + 1, at => F64.from_decimal(first + at, exponent))
+  tenth = F64(0.1).ldexp(lengths.exponent)
+  cost = F64(marker + 1 + 2 * margin) * tenth
+
+  // The first gap gains so many millionths of its cost, and each later one gains more.
+  for millionths in [0, 1, 999, 1001, 5000] {
+    options = Options {
+      length: F64(gaps) * cost * (1.0 + F64(millionths) / 1e6),
+      max_breaks: gaps,
+      min_gain: 0.0,
+      marker: F64(marker + 1) * tenth,
+      margin: F64(margin) * tenth,
+    }
+
+    expect Axis.new(values, options).breaks().size == if millionths > 1000 { gaps - 1 } else { 0 }
+  }
 }

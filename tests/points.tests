@@ -58,7 +58,8 @@ fn stretches_by_the_rules(occupied: [Span], max_breaks: Size, min_gain: Int) -> 
   for turn, gap in gaps.sorted_by(gap => (-gap.width(), gap.low)) {
     width = stretches.sum(kept => kept.width())
     gain_times_width = gap.width() * (400 - 24 * turn) - 24 * width
-    if turn == max_breaks or gain_times_width <= 0 or gain_times_width < min_gain * width { break }
+    gains_nothing = i128(gain_times_width) * 1000 <= 24 * width
+    if turn == max_breaks or gains_nothing or gain_times_width < min_gain * width { break }
 
     after_cut = stretches.flat_map(kept => if kept.low <= gap.low and gap.high <= kept.high {
       [Span { low: kept.low, high: gap.low }, Span { low: gap.high, high: kept.high }]
