@@ -18,6 +18,7 @@ None.
 12. With nothing pinned, which is the default, the ticks are just those that the leads and the multiples give.
 13. Data that's all one single point is drawn in the middle of its axis.
 14. In a stretch that isn't a single point, one multiple of the main step never crowds out another.
+15. Every break gains more than a thousandth of the room that its marker and margins take, to within rounding.
 
 ## Other rules that a user would notice
 - A bar occupies only its end, or it could never cross a break. Give that as a value, and protect its baseline. A range is for what must stay in one piece.

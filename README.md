@@ -59,7 +59,7 @@ Each end of a piece has an `edge`: `:tip` where the bar or line really ends, `:c
 Planning sorts the data, and takes 0.1 to 0.2 s for a million values, however many breaks it makes. Each mapping is a binary search of the stretches.
 
 ## Which gaps are cut
-The gaps take turns, from the widest down. Of two that are equally wide, the lower goes first. A gap's **gain** is the length that it has at its turn, with just the earlier gaps cut, less its marker and two margins. It's cut if that gain is at least `min_gain` and more than nothing, and `max_breaks` isn't yet reached. The first gap that isn't cut ends the search.
+The gaps take turns, from the widest down. Of two that are equally wide, the lower goes first. A gap's **gain** is the length that it has at its turn, with just the earlier gaps cut, less its marker and two margins. It's cut if that gain is at least `min_gain` and more than nothing, and `max_breaks` isn't yet reached. Whatever `min_gain` is, a gain counts as nothing if it's no more than a thousandth of the marker and its two margins together, which is 0.024 with the defaults. The first gap that isn't cut ends the search.
 
 ### Single points
 A gap also isn't cut if that would leave only single points, which have no scale to share, and that ends the search too. So an axis with just two values is never broken. A stretch counts as a single point if its lowest and highest data differ by no more than 1e-13 times the larger of their absolute values. Margins aren't data. So 0, 0.3, 0.1 + 0.2 and 1 get just one break, above the middle two, which are drawn together.
@@ -191,13 +191,13 @@ These hold for all inputs, rounding included.
 
 The prover can only bound rounding where numbers have a range. So these three are proved for a `length` from 1e-9 to 1e9, and each to within 1e-12 times that length. The **kept width** is the highest value less the lowest, less the gaps that are cut.
 - Each marker is as long as `marker`.
-- Each break gains at least `min_gain`, if the kept width at its turn is from 1e-21 to 1e40. That the planner adds that width up correctly is only tested.
+- Each break gains at least `min_gain`, and at least a thousandth of its marker and margins, if the kept width at its turn is from 1e-21 to 1e40. That the planner adds that width up correctly is only tested.
 - Any two values in a stretch are as far apart as `scale()` says, if the axis isn't flat, that whole stretch is between -1e20 and 1e20, and the kept width is from 1e-20 to 1e20. This may also be off by 1e-13 of the stretch's largest absolute value, at that scale. That's tiny for most data, but at a scale of 8 it's 800 for an outlier of 1e15. So in such an outlier's own stretch, the scale is only tested.
 
 The claims are on each call, and in laws.stet. rules.stet, tick_rules.stet and ticking/proofs/ define their terms, and planning/proofs/ has the lemmas about rounding. Your own `stet prove` or release proves again that the package can't panic, which takes about a minute the first time. slow/importer.sh tries that, with the examples above.
 
 ## What's only tested
-- No other choice of breaks draws the data larger, and no break is made that gains nothing, both to within rounding. The proofs alone would allow an axis that's never broken. On small inputs, `Axis.new` is compared with a search of every set of gaps in exact arithmetic, at every whole `min_gain`.
+- No other choice of breaks draws the data larger, to within rounding. The proofs alone would allow an axis that's never broken. On small inputs, `Axis.new` is compared with a search of every set of gaps in exact arithmetic, at every whole `min_gain`.
 - The rule on single points, which is compared with exact arithmetic on values that are a few floats apart, at many sizes.
 - That every gap in the data is found, and that the markers and the scale stay as they were when allowing more breaks cuts nothing more.
 - The gains and the shared scale at more extreme sizes, from 2^-1000 to 2^1000.

@@ -185,7 +185,7 @@ fn plan(survey: Survey, options: Options) -> Axis {
 
   claim if choice.choose(survey, options.budget()) returns chosen { result.cuts_just(chosen) }
 
-  Options { length, max_breaks: _, min_gain, marker, margin } = options
+  Options { length, max_breaks: _, min_gain: _, marker, margin } = options
   budget = options.budget()
   spacing = budget.spacing
   cuts = choice.choose(survey, budget)
@@ -217,7 +217,7 @@ fn plan(survey: Survey, options: Options) -> Axis {
   prove every turn, gap in turns {
     width = choice.width_at(survey, turns, turn)
     if is_ordinary_length(length) and turn < cuts.size and 1e-21 <= width <= 1e40 {
-      options.gain_of(gap.width(), turn, width) >= min_gain - axis.tolerance()
+      options.gain_of(gap.width(), turn, width) >= options.least_gain() - axis.tolerance()
     }
   } by {
     if is_ordinary_length(length)

@@ -119,8 +119,11 @@ fn Budget.is_worth_cutting(self, gap: F64, kept: F64, breaks: Size) -> Bool {
 
   room = @spacing.distance(@spacing.room_after(breaks - 1))
   without_break = Scale { width: add_widths(kept, gap), room }
-  gain = without_break.distance_of(gap) - @spacing.distance(@spacing.break_cost())
-  gain > 0.0 and gain >= @min_gain
+  cost = @spacing.distance(@spacing.break_cost())
+  gain = without_break.distance_of(gap) - cost
+
+  // Up to a thousandth of the cost counts as nothing, since rounding alone can give a small gain.
+  gain > cost / 1000.0 and gain >= @min_gain
 }
 
 // Returns the width that's left between some cuts, which go from lowest to highest. It adds up what

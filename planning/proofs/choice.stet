@@ -46,7 +46,7 @@ pub proof fn gains_what_was_asked(
   require earlier < 1 << 48, budget.is_worth_cutting(gap, kept, earlier + 1)
 
   claim gap / width * (spacing.length - F64(earlier) * cost) - cost
-    >= budget.min_gain - spacing.length * 1e-12
+    >= max(budget.min_gain, cost / 1000.0) - spacing.length * 1e-12
 
   spec length = spacing.length
   spec paid = spacing.distance(spacing.break_cost())
@@ -57,7 +57,7 @@ pub proof fn gains_what_was_asked(
   is_no_less_than_a_grain(spacing, spacing.room_after(earlier))
   prove gap <= width
   prove Scale { width, room }.distance_of(gap) == gap * room / width
-  takes_its_share(length, gap, width, room, paid, budget.min_gain)
+  takes_its_share(length, gap, width, room, paid, max(budget.min_gain, paid / 1000.0))
   is_about_the_same_gain(
     length,
     gap / width,
@@ -134,9 +134,9 @@ proof fn is_about_the_same_gain(
   require is_ordinary_length(length), 0.0 <= share <= 1.5
   require 0.0 <= room <= length, -length <= asked <= length, room <= asked + length * 1e-13
   require 0.0 <= paid <= length, 0.0 <= cost <= 7.0 * length, paid.is_near(cost, length * 3e-14)
-  require min_gain >= 0.0, share * room - paid >= min_gain - length * 1e-13
+  require min_gain >= 0.0, share * room - paid >= max(min_gain, paid / 1000.0) - length * 1e-13
 
-  claim share * asked - cost >= min_gain - length * 1e-12
+  claim share * asked - cost >= max(min_gain, cost / 1000.0) - length * 1e-12
 
   prove share * room <= share * (asked + length * 1e-13)
   prove share * (asked + length * 1e-13) <= share * asked + length * 2e-13 by {
