@@ -60,6 +60,7 @@ pub type Problem =
   | bad_pinned(Int)
   | step_too_small
   | step_too_large
+  | line_too_long
 
 Problem is Shown {
   fn text(self) -> Text {
@@ -79,6 +80,7 @@ Problem is Shown {
       :bad_pinned(at) => "the pinned value at index {at} isn't finite"
       :step_too_small => "the ticks would need a step under 1e-300"
       :step_too_large => "the ticks would need a step over 1e300"
+      :line_too_long => "a line's ends are over 1e400 times as far apart as an axis's kept width"
     }
   }
 }

@@ -70,6 +70,7 @@ test "a problem's message names what's wrong" {
     (:bad_min_gain, "min_gain has"),
     (:bad_marker, "marker has"),
     (:bad_margin, "margin has"),
+    (:line_too_long, "over 1e400 times as far apart"),
   ]
 
   for (problem, words) in problems { expect "{problem}".contains(words) }

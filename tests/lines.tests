@@ -108,6 +108,51 @@ test "an outlier can be 1e400 times the size of the other data" {
     == [piece((0.0, 0.0, :tip), (384.0, 192.0, :cut))]
 }
 
+// Its kept width is 1e-300, and it has three breaks.
+fn tiny_axis_up_to(outlier: F64) -> Axis {
+  options = Options { length: 400.0, max_breaks: 9, min_gain: 100.0 }
+  Axis.new([1e-300, 2e-300, 1e-290, 1e-280, outlier], options)
+}
+
+fn diagonal_of(axis: Axis) -> List<LinePiece> {
+  split_line(axis, axis, point(axis.low(), axis.low()), point(axis.high(), axis.high()))
+}
+
+test "past that limit a line is refused, and within it the line has just its true pieces" {
+  expect diagonal_of(tiny_axis_up_to(1e300)) fails :line_too_long
+  expect to_nine_places(diagonal_of(tiny_axis_up_to(1e90))) == [
+    piece((0.0, 0.0, :tip), (336.0, 336.0, :cut)),
+    piece((344.0, 344.0, :cut), (360.0, 360.0, :cut)),
+    piece((368.0, 368.0, :cut), (384.0, 384.0, :cut)),
+    piece((392.0, 392.0, :cut), (400.0, 400.0, :tip)),
+  ]
+}
+
+test "a line that one axis shows whole has no such limit" {
+  axis = tiny_axis_up_to(1e300)
+  expect to_nine_places(split_line(axis, axis, point(1e-300, 1e-300), point(1e300, 2e-300))) == [
+    piece((0.0, 0.0, :tip), (336.0, 0.0, :cut)),
+    piece((344.0, 0.0, :cut), (360.0, 0.0, :cut)),
+    piece((368.0, 0.0, :cut), (384.0, 0.0, :cut)),
+    piece((392.0, 328.0, :cut), (400.0, 328.0, :tip)),
+  ]
+}
+
+test "either axis can be past the limit, unless it's a single point, and other refusals go first" {
+  (tiny, plain) = (tiny_axis_up_to(1e300), plain_axis())
+  (from, to) = (point(0.0, 0.0), point(1e300, 1e300))
+  expect split_line(tiny, plain, from, to) fails :line_too_long
+  expect split_line(plain, tiny, to, from) fails :line_too_long
+
+  options = Options { length: 400.0, max_breaks: 0, min_gain: 0.0 }
+  flat = Axis.new([1e-300, each(1e-300, 1.000_000_000_000_01e-300)], options)
+  expect to_nine_places(split_line(flat, plain, point(-1e300, -1e3), point(1e300, 2e3)))
+    == [piece((0.0, 500.0, :clipped), (400.0, 500.0, :clipped))]
+
+  expect split_line(tiny, tiny, from, point(1e300, F64.infinity())) fails :bad_end
+  expect split_line(tiny, tiny, point(0.0, -1e308), point(1e300, 1e308)) fails :too_far_apart
+}
+
 test "a line whose ends are both far away still crosses the chart" {
   far = each(1e30, 8e307)
   expect split_line(plain_axis(), plain_axis(), point(-far, -far), point(far, far))
