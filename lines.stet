@@ -15,9 +15,11 @@ pub data LinePiece { from: LineEnd, to: LineEnd }
 // them have the same slope. For an axis that shouldn't be broken, set its max_breaks to 0.
 pub fn split_line(x_axis: Axis, y_axis: Axis, from: Point, to: Point) -> List<LinePiece>
     fails Problem {
-  claim succeeds == (can_measure(from.x, to.x) and can_measure(from.y, to.y))
+  spec is_measurable = can_measure(from.x, to.x) and can_measure(from.y, to.y)
+
+  claim succeeds == (is_measurable and can_place(x_axis, y_axis, from, to))
   claim if fails problem {
-    problem == if from.is_finite() and to.is_finite() { :too_far_apart } else { :bad_end }
+    problem == if is_measurable { :line_too_long } else if from.is_finite() and to.is_finite() { :too_far_apart } else { :bad_end }
   }
 
   // No piece is drawn through a marker of either axis.
@@ -108,6 +110,18 @@ fn difference(a: F64, b: F64) -> F64 { max(a, b) - min(a, b) }
 
 pub spec fn can_measure(a: F64, b: F64) -> Bool {
   a.is_finite() and b.is_finite() and (max(a, b) - min(a, b)).is_finite()
+}
+
+// Whether one axis shows all of a line, or else it's within the limit on both.
+pub spec fn can_place(x_axis: Axis, y_axis: Axis, from: Point, to: Point) -> Bool {
+  x_axis.shows_all(min(from.x, to.x), max(from.x, to.x))
+    or y_axis.shows_all(min(from.y, to.y), max(from.y, to.y))
+    or not (x_axis.is_past_the_limit(from.x, to.x) or y_axis.is_past_the_limit(from.y, to.y))
+}
+
+// Whether two values are more than 1e400 kept widths apart. No F64 holds that factor.
+pub spec fn Axis.is_past_the_limit(self, a: F64, b: F64) -> Bool {
+  not is_single_point(@low(), @high()) and (max(a, b) - min(a, b)) / 1e200 > @kept_width() * 1e200
 }
 
 // A line, and the axes that it's drawn on.

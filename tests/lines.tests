@@ -1,5 +1,5 @@
-import brokenaxis { Axis, Edge, LineEnd, LinePiece, Options, Point, split_line }
-import ./samples { Chart, Number, Tenths, outlier_axis }
+import brokenaxis { Axis, Edge, LineEnd, LinePiece, Options, Point, Range, split_line }
+import ./samples { Chart, Few, Number, Tenths, outlier_axis }
 
 // Each value from 0 to 1000 is its own position.
 fn plain_axis() -> Axis {
@@ -151,6 +151,31 @@ test "either axis can be past the limit, unless it's a single point, and other r
 
   expect split_line(tiny, tiny, from, point(1e300, F64.infinity())) fails :bad_end
   expect split_line(tiny, tiny, point(0.0, -1e308), point(1e300, 1e308)) fails :too_far_apart
+}
+
+type Power = Int where -320 <= it <= 307
+
+test "at any size, a diagonal has just its true pieces, or else is past the limit and refused" (
+  powers: [Power; 4],
+  margin: Few,
+) {
+  // The kept width is the smallest power of ten, and each of the others is an outlier.
+  options = Options { length: 400.0, max_breaks: 9, min_gain: 100.0, margin: F64(margin) }
+  lowest = powers.min() else panic("empty")
+  for highest in (lowest + 1)..=307 {
+    // Right at the limit, rounding may decide.
+    if highest - lowest == 400 { continue }
+
+    outliers = powers.filter(power => lowest < power < highest) + [highest]
+    range = Range { from: F64.from_decimal(1, lowest), to: F64.from_decimal(2, lowest) }
+    axis = Axis.new(outliers.map(power => F64.from_decimal(1, power)), options, [range])
+    if highest - lowest > 400 {
+      expect diagonal_of(axis) fails :line_too_long
+    } else {
+      expect to_nine_places(diagonal_of(axis)).map(it => (it.from.x, it.from.y, it.to.x, it.to.y))
+        == axis.stretches.map(kept => (kept.start, kept.start, kept.end, kept.end))
+    }
+  }
 }
 
 test "a line whose ends are both far away still crosses the chart" {
