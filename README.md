@@ -48,6 +48,8 @@ Values and positions are F64s. A position is a distance from the axis's low end,
 
 Each end of a piece has an `edge`: `:tip` where the bar or line really ends, `:cut` where it goes into a break, or `:clipped` where it leaves the axis. Calls fail with a `Problem` on a number that isn't finite, an option that's out of range, or an axis with nothing on it.
 
+An axis's **kept width** is its highest value less its lowest, less the gaps that are cut. `split_line` fails with `:line_too_long` if neither axis shows all of the line, and on either axis its ends are more than 1e400 kept widths apart. An axis that's all one [single point](#single-points) is never past that limit.
+
 | Option | What it means |
 |-|-|
 | `length` | The axis's length, in pixels or any other unit. |
@@ -159,7 +161,7 @@ These hold for all inputs, rounding included.
 **Failures**
 - No call panics, unless memory runs out.
 - `Axis.new` refuses just an option that's out of range, a number that isn't finite, an axis with nothing on it, or two values whose difference overflows. Its `Problem` gives a true reason, and any index in it is that of a bad item.
-- `split_bar` refuses just an end that isn't finite. `split_line` refuses just that, or ends whose difference overflows.
+- `split_bar` refuses just an end that isn't finite. `split_line` refuses just that, ends whose difference overflows, or a line that's too long by the rule above, and reports the first of those that applies. The 1e400 limit has an allowance of 1e-14 of itself for rounding.
 - `ticks` refuses a bad spacing, a bad offset or a pinned value that isn't finite. It reports the first of those that applies, with the index of the first bad pinned value. Otherwise it can only fail over a step, and never on a flat axis. That the step really is out of range is only tested.
 
 **Breaks and positions**
@@ -189,7 +191,7 @@ These hold for all inputs, rounding included.
 
 **Sizes**
 
-The prover can only bound rounding where numbers have a range. So these three are proved for a `length` from 1e-9 to 1e9, and each to within 1e-12 times that length. The **kept width** is the highest value less the lowest, less the gaps that are cut.
+The prover can only bound rounding where numbers have a range. So these three are proved for a `length` from 1e-9 to 1e9, and each to within 1e-12 times that length.
 - Each marker is as long as `marker`.
 - Each break gains at least `min_gain`, and at least a thousandth of its marker and margins, if the kept width at its turn is from 1e-21 to 1e40. That the planner adds that width up correctly is only tested.
 - Any two values in a stretch are as far apart as `scale()` says, if the axis isn't flat, that whole stretch is between -1e20 and 1e20, and the kept width is from 1e-20 to 1e20. This may also be off by 1e-13 of the stretch's largest absolute value, at that scale. That's tiny for most data, but at a scale of 8 it's 800 for an outlier of 1e15. So in such an outlier's own stretch, the scale is only tested.
@@ -205,7 +207,7 @@ The claims are on each call, and in laws.stet. rules.stet, tick_rules.stet and t
 - The lowest and highest values are drawn at the very ends of an axis that isn't flat.
 - A flat axis has just one tick, and a line that the other axis cuts is in its middle there.
 - Each margin has its size, and the two mappings undo each other, both to within rounding.
-- Where a line meets a break or the end of an axis, its other coordinate is on the line. If neither axis shows all of a line, that its pieces are in order, and none is left out or added. These are compared with the true line in big integers, with outliers and ends as far away as 9e307. They can fail for a line whose ends are over 1e400 times as far apart as the data is wide.
+- Where a line meets a break or the end of an axis, its other coordinate is on the line. If neither axis shows all of a line, that its pieces are in order, and none is left out or added. These are compared with the true line in big integers, with outliers and ends as far away as 9e307. From there to the 1e400 limit, the tests mostly draw diagonals.
 - Which step is the main one, each stretch's lead, that every multiple is found, and the order of the ticks' turns. These are compared with a model in whole numbers, for numbers and times. Multiples are also compared with exact fractions, up to 2^56 steps from the origin.
 - That pinning leaves the main step and the leads as they were, and that a pinned value with no tick takes no room. These are compared with the same model. Examples check that a pinned -0 becomes 0.
 - That `ticks` only refuses a step when one that's out of range is needed. The proofs alone would let it refuse any axis that isn't flat.

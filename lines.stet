@@ -19,7 +19,14 @@ pub fn split_line(x_axis: Axis, y_axis: Axis, from: Point, to: Point) -> List<Li
 
   claim succeeds == (is_measurable and can_place(x_axis, y_axis, from, to))
   claim if fails problem {
-    problem == if is_measurable { :line_too_long } else if from.is_finite() and to.is_finite() { :too_far_apart } else { :bad_end }
+    problem
+      == if is_measurable {
+        :line_too_long
+      } else if from.is_finite() and to.is_finite() {
+        :too_far_apart
+      } else {
+        :bad_end
+      }
   }
 
   // No piece is drawn through a marker of either axis.
@@ -59,6 +66,12 @@ pub fn split_line(x_axis: Axis, y_axis: Axis, from: Point, to: Point) -> List<Li
   if not (from.is_finite() and to.is_finite()) { fail :bad_end }
   if not (difference(from.x, to.x).is_finite() and difference(from.y, to.y).is_finite()) {
     fail :too_far_apart
+  }
+
+  // If one axis shows all of the line, the other alone decides which pieces it has.
+  if (x_axis.is_dwarfed_by(from.x, to.x) or y_axis.is_dwarfed_by(from.y, to.y))
+      and not (x_axis.has_in_one_stretch(from.x, to.x) or y_axis.has_in_one_stretch(from.y, to.y)) {
+    fail :line_too_long
   }
 
   // Each axis splits the line's values as it would a bar's. That makes a grid, and the line has a
@@ -108,6 +121,22 @@ fn Point.is_finite(self) -> Bool { @x.is_finite() and @y.is_finite() }
 // This equals (a - b).abs(), in a form whose order the prover can follow.
 fn difference(a: F64, b: F64) -> F64 { max(a, b) - min(a, b) }
 
+// Whether a line's ends are over 1e400 kept widths apart, so that its Course could lose the digits
+// that tell the stretches apart. The extra 1e-14 keeps rounding from refusing one at the limit.
+fn Axis.is_dwarfed_by(self, from: F64, to: F64) -> Bool {
+  claim result == @is_past_the_limit(from, to)
+
+  not @is_flat() and difference(from, to) / 1e200 > @shared.width * 1.000_000_000_000_01e200
+}
+
+fn Axis.has_in_one_stretch(self, a: F64, b: F64) -> Bool {
+  proved require a.is_finite(), b.is_finite()
+
+  claim result == @shows_all(min(a, b), max(a, b))
+
+  @stretches.get(@stretches_below(max(a, b))) is some(stretch) and stretch.low <= min(a, b)
+}
+
 pub spec fn can_measure(a: F64, b: F64) -> Bool {
   a.is_finite() and b.is_finite() and (max(a, b) - min(a, b)).is_finite()
 }
@@ -119,9 +148,10 @@ pub spec fn can_place(x_axis: Axis, y_axis: Axis, from: Point, to: Point) -> Boo
     or not (x_axis.is_past_the_limit(from.x, to.x) or y_axis.is_past_the_limit(from.y, to.y))
 }
 
-// Whether two values are more than 1e400 kept widths apart. No F64 holds that factor.
+// Whether two values are over 1e400 kept widths apart, by 1e-14 of that. No F64 holds the factor.
 pub spec fn Axis.is_past_the_limit(self, a: F64, b: F64) -> Bool {
-  not is_single_point(@low(), @high()) and (max(a, b) - min(a, b)) / 1e200 > @kept_width() * 1e200
+  not is_single_point(@low(), @high())
+    and (max(a, b) - min(a, b)) / 1e200 > @kept_width() * 1.000_000_000_000_01e200
 }
 
 // A line, and the axes that it's drawn on.

@@ -22,6 +22,13 @@ fn Odd.value(self) -> F64 {
 
 type Portion = Int where 1 <= it <= 40
 
+fn kept_width(axis: Axis, sorted: [F64]) -> F64 {
+  axis.stretches.sum(kept => {
+    inside = sorted.filter(value => kept.low <= value <= kept.high)
+    inside[inside.size - 1] - inside[0]
+  })
+}
+
 test "floats of any size keep their data, their order and their total" (
   data: [Odd; 5],
   size: Magnitude,
@@ -53,8 +60,18 @@ test "floats of any size keep their data, their order and their total" (
   expect positions.all(position => axis.value_at(position) is not none)
 
   expect axis.split_bar(values[0], values[4]).size == axis.stretches.size
+
+  // A line is refused just if both axes split it and it's past the limit, to within rounding.
   top = Point { x: values[4], y: values[4] }
-  pieces = split_line(axis, axis, Point { x: values[0], y: stray.value() }, top)
+  is_split = axis.breaks().last() is some(cut) and not (cut.high <= stray.value() <= top.y)
+  reach = max(top.x - values[0], (top.y - stray.value()).abs())
+  excess = reach.log10() - kept_width(axis, values).log10() - 400.0
+  pieces = split_line(axis, axis, Point { x: values[0], y: stray.value() }, top) catch problem {
+    expect problem is :line_too_long and is_split and excess > -1e-12
+    return
+  }
+
+  expect not is_split or excess < 1e-12
   expect pieces.last() is some(last) and last.to.edge is :tip
   expect pieces.last()?.to.x == positions[4] and pieces.last()?.to.y == positions[4]
 }

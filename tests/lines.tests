@@ -172,8 +172,9 @@ test "at any size, a diagonal has just its true pieces, or else is past the limi
     if highest - lowest > 400 {
       expect diagonal_of(axis) fails :line_too_long
     } else {
+      corners = axis.stretches.map(kept => (kept.start.round_to(9), kept.end.round_to(9)))
       expect to_nine_places(diagonal_of(axis)).map(it => (it.from.x, it.from.y, it.to.x, it.to.y))
-        == axis.stretches.map(kept => (kept.start, kept.start, kept.end, kept.end))
+        == corners.map(((start, end)) => (start, start, end, end))
     }
   }
 }
