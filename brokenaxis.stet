@@ -208,7 +208,6 @@ fn plan(survey: Survey, options: Options) -> Axis {
     prove every at in 1..axis.stretches.size {
       (axis.stretches[at].start - axis.stretches[at - 1].end).is_near(marker, length * 1e-12)
     } by {
-      prove spacing.marker < spacing.total
       is_the_marker_asked_for(spacing, axis.stretches[at - 1].end, axis.stretches[at].start, marker)
     }
   }

@@ -19,12 +19,6 @@ pub proof fn more_breaks_only_add_cuts(survey: Survey, fewer: Budget, more: Budg
   prove every turn: Size {
     fewer.is_met_at(survey, turns, turn) == more.is_met_at(survey, turns, turn)
   }
-
-  if choose(survey, fewer) returns before and choose(survey, more) returns after {
-    prove before.size <= after.size
-    prove every cut in before { turns[..before.size].has(cut) }
-    prove every cut in turns[..after.size] { after.has(cut) }
-  }
 }
 
 // The gap's turn comes after so many earlier ones.

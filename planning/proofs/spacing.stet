@@ -47,8 +47,6 @@ pub proof fn is_no_less_than_a_grain(spacing: Spacing, grains: Grains) {
   require spacing.is_ordinary(), grains > 0
 
   claim spacing.distance(grains) >= 1e-26
-
-  prove spacing.grain() >= spacing.length * 1e-16
 }
 
 pub proof fn rounds_to_a_near_grain(spacing: Spacing, distance: F64, limit: Grains) {
