@@ -1,7 +1,7 @@
 # Notes
 
 ## Open questions about the spec
-None.
+- **Should the 1e400 limit on lines have a counterpart when both axes are single points?** Such an axis is never past the limit, so no line is refused there, and one whose ends are over 1e400 times the size of the points can still get a false piece. With x at 1e-300 and y at 2e-300, the line from (0, 0) to (1e300, 1e300) misses the point, but is drawn from corner to corner.
 
 ## Rules that must always hold
 1. A break never hides one of my values, any part of one of my ranges, or a value that I protected.
@@ -32,7 +32,7 @@ None.
 - Next to a value so large that a margin's worth of difference rounds away, the margin is still drawn in full. That stretch's `low` and `high` can then be equal, and `position_of` puts them where the value is, a margin away from the marker.
 - With a `margin` of 0, a lone outlier's stretch has no length, and nor has the piece of a bar in it.
 - If both axes stop a line at the very same point, its `edge` is the x axis's.
-- A line that isn't refused is placed as exactly beside a huge outlier as anywhere else. One that's past the 1e400 limit is refused even if it would have missed the chart.
+- A line that's within the 1e400 limit is placed as exactly beside a huge outlier as anywhere else. One that's past it, and that neither axis shows whole, is refused even if it would have missed the chart.
 - Values whose difference overflows an F64, such as -1e308 and 1e308, are refused on one axis or in one line.
 - Two multiples are equally near the middle of a stretch's data if they are so in decimal, where all four numbers have at most 15 digits. So the lead of 0.1 to 0.4 is 0.2, though as floats 0.3 is a hair nearer. Longer numbers are compared exactly, as floats.
 - A multiple is wherever its rounded value is. Where floats are farther apart than the step, several multiples share a value, and make at most one tick.

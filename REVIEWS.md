@@ -1,4 +1,5 @@
 # Reviews
+Of the gaps below, 3, 4, 5 and 7 have since been mended, and the owner settled 1 and 2 as they are. Gaps 6, 8 and 9 are open.
 
 ## 2027-01-08, at c64a00f
 **No bug found.**
