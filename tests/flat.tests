@@ -94,9 +94,11 @@ test "a line that's cut within a single point is in the middle there, wherever i
   up = split_line(flat, outlier_axis(), Point { x: first, y: 0.0 }, Point { x: last, y: 1000.0 })
 
   // The other axis's marker starts 42 thousandths of the way along the line, and ends at 998.
+  // These differences have so few digits that nothing rounds.
   var cuts = List<LineEnd>()
-  for (along, position) in [(42, 84.0), (998, 96.0)] {
-    if 0 <= 1000 * from + along * (to - from) <= 1000 * cluster.spread {
+  for (along, position) in [(42.0, 84.0), (998.0, 96.0)] {
+    thousandths = 1000.0 * (first - flat.low()) + along * (last - first)
+    if 0.0 <= thousandths <= 1000.0 * (flat.high() - flat.low()) {
       cuts.push(LineEnd { x: position, y: 200.0, edge: :cut })
     }
   }
