@@ -22,7 +22,7 @@
 
 ## Other rules that a user would notice
 - A bar occupies only its end, or it could never cross a break. Give that as a value, and protect its baseline. A range is for what must stay in one piece.
-- On an axis that's all one single point, a bar or line that goes beyond the point runs on to the end of the axis, and is `:clipped` there. If the other axis stops a line inside the point, it stops in the middle.
+- On an axis that's all one single point, a bar or line that goes beyond the point runs on to the end of the axis, and is `:clipped` there. If the other axis stops a line strictly inside the point, it stops in the middle.
 - Of two gaps whose widths are equal as F64s, the lower is cut first.
 - A break hides only what's strictly between its `low` and `high`, so those two values are drawn, at the marker's edges to within their own rounding.
 - Margins are only kept beside markers. The lowest and highest values are at the very ends of the axis, unless they're one single point.

@@ -205,7 +205,7 @@ The claims are on each call, and in laws.stet. rules.stet, tick_rules.stet and t
 - The gains and the shared scale at more extreme sizes, from 2^-1000 to 2^1000.
 - At any size, a marker is never shorter than `marker`, and so never has no size. Adding up the lengths as F64s gives exactly `length`. These two are `tested claim`s, which the tests try on the axes that they plan.
 - The lowest and highest values are drawn at the very ends of an axis that isn't flat.
-- A flat axis has just one tick, and a line that the other axis cuts is in its middle there.
+- A flat axis has just one tick, and a line that the other axis cuts strictly inside its span is in its middle there.
 - Each margin has its size, and the two mappings undo each other, both to within rounding.
 - Where a line meets a break or the end of an axis, its other coordinate is on the line. If neither axis shows all of a line, that its pieces are in order, and none is left out or added. These are compared with the true line in big integers, with outliers and ends as far away as 9e307. From there to the 1e400 limit, the tests mostly draw diagonals. If both axes are flat, a line whose ends are over 1e400 times the size of their values can get a piece though it misses them.
 - Which step is the main one, each stretch's lead, that every multiple is found, and the order of the ticks' turns. These are compared with a model in whole numbers, for numbers and times. Multiples are also compared with exact fractions, up to 2^56 steps from the origin.
