@@ -1,14 +1,11 @@
 // Plans an axis for a million timestamps with 9,999 idle nights, and maps everything across it.
 import brokenaxis { Axis, Options, Point, Range, split_line }
 import random
+import ./checks { insist }
 
 const days = 10_000
 const events_per_day = 100
 const hour = 3_600_000
-
-fn insist(holds: Bool, rule: Str) {
-  if not holds { panic("broken: {rule}") }
-}
 
 fn main() {
   var rng = random.new(1), times = List<F64>()

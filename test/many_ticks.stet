@@ -1,12 +1,9 @@
 // Chooses up to a million ticks, and the leads of a hundred thousand stretches, at extreme sizes.
 // Then pins up to a million values.
 import brokenaxis { Axis, Options, Range, Tick, Unit }
+import ./checks { insist }
 
 const many = 100_000
-
-fn insist(holds: Bool, rule: Str) {
-  if not holds { panic("broken: {rule}") }
-}
 
 fn timed_ticks(
   name: Str,

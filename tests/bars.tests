@@ -1,4 +1,5 @@
 import brokenaxis { Axis, BarEnd, BarPiece, Edge, Options }
+import ./helpers { position_on }
 import ./samples { Chart, Number, outlier_axis }
 
 fn end(value: F64, position: F64, edge: Edge) -> BarEnd { BarEnd { value, position, edge } }
@@ -53,8 +54,8 @@ test "a bar between data is its pieces and the markers that it crosses" (chart: 
   if from > to { crossed.reverse() }
 
   expect pieces.size == crossed.size + 1
-  expect pieces[0].from == end(from, axis.position_of(from) else panic("hidden"), :tip)
-  expect pieces[crossed.size].to == end(to, axis.position_of(to) else panic("hidden"), :tip)
+  expect pieces[0].from == end(from, position_on(axis, from), :tip)
+  expect pieces[crossed.size].to == end(to, position_on(axis, to), :tip)
   for at, cut in crossed {
     (below, above) = (end(cut.low, cut.start, :cut), end(cut.high, cut.end, :cut))
     expect (pieces[at].to, pieces[at + 1].from)

@@ -1,6 +1,7 @@
 // Compares Axis.new with a search of every set of gaps, in whole numbers so that nothing rounds.
 import brokenaxis { Axis, Options, Range }
-import ./samples { Digits, Few, Tenths }
+import ./helpers { position_on, value_on }
+import ./samples { Digits, Few, Span, Tenths, Zoom }
 
 type Spot = Int where -60 <= it <= 60
 type Item = value(Spot) | protect(Spot) | range(Spot, Few)
@@ -11,32 +12,28 @@ fn World.axis_length(self) -> Int { 20 + 13 * @length }
 
 fn World.break_cost(self) -> Int { (@marker + 1) + 2 * @margin }
 
-// Every value is multiplied by value_unit, and every distance by length_unit.
-fn World.axis(self, min_gain: F64, value_unit: F64 = 1.0, length_unit: F64 = 1.0) -> Axis {
+// Every value is multiplied by value_factor, and every distance by length_factor.
+fn World.axis(self, min_gain: F64, value_factor: F64 = 1.0, length_factor: F64 = 1.0) -> Axis {
   var values = List<F64>(), ranges = List<Range>(), protected = List<F64>()
   for item in @items {
     match item {
-      :value(spot) => values.push(F64(spot) * value_unit)
-      :protect(spot) => protected.push(F64(spot) * value_unit)
+      :value(spot) => values.push(F64(spot) * value_factor)
+      :protect(spot) => protected.push(F64(spot) * value_factor)
       :range(spot, width) =>
-        ranges.push(Range { from: F64(spot + width) * value_unit, to: F64(spot) * value_unit })
+        ranges.push(Range { from: F64(spot + width) * value_factor, to: F64(spot) * value_factor })
     }
   }
 
   options = Options {
-    length: F64(@axis_length()) * length_unit,
+    length: F64(@axis_length()) * length_factor,
     max_breaks: @max_breaks,
-    min_gain: min_gain * length_unit,
-    marker: F64(@marker + 1) * length_unit,
-    margin: F64(@margin) * length_unit,
+    min_gain: min_gain * length_factor,
+    marker: F64(@marker + 1) * length_factor,
+    margin: F64(@margin) * length_factor,
   }
 
   Axis.new(values, options, ranges, protected)
 }
-
-data Span { low: Int, high: Int }
-
-fn Span.width(self) -> Int { @high - @low }
 
 fn World.occupied(self) -> List<Span> {
   @items[..].map(item => match item {
@@ -106,11 +103,11 @@ fn best_of(plans: [Plan], cost: Int, min_parts: Int) -> Plan {
   best
 }
 
-fn expect_cuts(axis: Axis, plan: Plan, value_unit: F64) {
+fn expect_cuts(axis: Axis, plan: Plan, value_factor: F64) {
   expect axis.breaks().size == plan.cuts.size
   for at, cut in axis.breaks() {
-    expect F64(plan.cuts[at].low) <= cut.low / value_unit
-    expect cut.high / value_unit <= F64(plan.cuts[at].high)
+    expect F64(plan.cuts[at].low) <= cut.low / value_factor
+    expect cut.high / value_factor <= F64(plan.cuts[at].high)
   }
 }
 
@@ -128,50 +125,36 @@ test "for each min_gain, an axis has the allowed breaks that draw the data large
   }
 }
 
-// Multiplying by a power of two rounds nothing.
-table Unit | exponent: Int {
-  tiniest  | -1000
-  tiny     | -600
-  small    | -40
-  one      | 0
-  large    | 40
-  huge     | 600
-  hugest   | 1000
-}
+// At these sizes, no value or distance loses a digit.
+type SafeZoom = Zoom where it.exponent >= -1000
 
-test "so does an axis of tiny or huge numbers" (world: World, values: Unit, lengths: Unit) {
+test "so does an axis of tiny or huge numbers" (world: World, values: SafeZoom, lengths: SafeZoom) {
   plans = world.plans()
   if plans.is_empty() { return }
 
-  (value_unit, length_unit) = (F64(1).ldexp(values.exponent), F64(1).ldexp(lengths.exponent))
+  (value_factor, length_factor) = (values.factor(), lengths.factor())
   for whole_gain in 0..=world.axis_length() {
     // At these sizes a gain is rounded, so it's only asked about where that can't matter.
     min_parts = whole_gain * parts + 1
-    axis = world.axis(F64(min_parts) / F64(parts), value_unit, length_unit)
-    expect_cuts(axis, best_of(plans, world.break_cost(), min_parts), value_unit)
+    axis = world.axis(F64(min_parts) / F64(parts), value_factor, length_factor)
+    expect_cuts(axis, best_of(plans, world.break_cost(), min_parts), value_factor)
   }
 }
 
 // The shared scale is only proved at ordinary sizes, so the others are compared with one of those.
 test "tiny or huge numbers are drawn where ordinary ones are, and lead back" (
   world: World,
-  values: Unit,
-  lengths: Unit,
+  values: SafeZoom,
+  lengths: SafeZoom,
 ) {
-  (value_unit, length_unit) = (F64(1).ldexp(values.exponent), F64(1).ldexp(lengths.exponent))
+  (value_factor, length_factor) = (values.factor(), lengths.factor())
   ordinary = world.axis(1.0 / F64(parts))
-  extreme = world.axis(1.0 / F64(parts), value_unit, length_unit)
+  extreme = world.axis(1.0 / F64(parts), value_factor, length_factor)
   for span in world.occupied() {
     for value in [F64(span.low), F64(span.low + span.high) / 2.0, F64(span.high)] {
-      position = extreme.position_of(value * value_unit) else panic("hidden")
-      expect (position / length_unit).is_near(
-        ordinary.position_of(value) else panic("hidden"),
-        1e-12,
-      )
-      expect ((extreme.value_at(position) else panic("in a marker")) / value_unit).is_near(
-        value,
-        1e-12,
-      )
+      position = position_on(extreme, value * value_factor)
+      expect (position / length_factor).is_near(position_on(ordinary, value), 1e-12)
+      expect (value_on(extreme, position) / value_factor).is_near(value, 1e-12)
     }
   }
 }
@@ -192,7 +175,7 @@ test "in any unit, evenly spaced decimals are cut just if that gains over a thou
   more_gaps: Few,
   marker: Tenths,
   margin: Tenths,
-  lengths: Unit,
+  lengths: SafeZoom,
 ) {
   gaps = 2 + more_gaps
   values = List.filled_by(gaps + 1, at => F64.from_decimal(first + at, exponent))

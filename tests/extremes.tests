@@ -1,8 +1,9 @@
 // The rules that hold exactly, on floats from the smallest to the largest.
 import brokenaxis { Axis, Options, Point, Unit, split_line }
+import ./helpers { position_on }
 import ./samples { Digits, Few }
 
-table Magnitude | unit: F64 {
+table Magnitude | factor: F64 {
   subnormal     | 5e-324
   tiny          | 1e-200
   one           | 1.0
@@ -15,7 +16,7 @@ table Magnitude | unit: F64 {
 data Odd { digits: Digits, magnitude: Magnitude, steps: Few }
 
 fn Odd.value(self) -> F64 {
-  var value = F64(@digits) * @magnitude.unit
+  var value = F64(@digits) * @magnitude.factor
   for _ in 0..@steps { value = value.nextafter(F64.infinity()) }
   value
 }
@@ -38,13 +39,13 @@ test "floats of any size keep their data, their order and their total" (
   stray: Odd,
 ) {
   values = data.map(odd => odd.value()).sorted()
-  length = 101.0 * size.unit
+  length = 101.0 * size.factor
   options = Options {
     length,
     max_breaks,
     min_gain: 0.0,
-    marker: F64(marker) * size.unit,
-    margin: F64(margin) * size.unit,
+    marker: F64(marker) * size.factor,
+    margin: F64(margin) * size.factor,
   }
 
   axis = Axis.new(values, options)
@@ -52,7 +53,7 @@ test "floats of any size keep their data, their order and their total" (
   expect markers.all(each_marker => each_marker >= options.marker)
   expect axis.stretches.sum(kept => kept.end - kept.start) + markers.sum() == length
 
-  positions = values.map(value => axis.position_of(value) else panic("{value} is hidden"))
+  positions = values.map(value => position_on(axis, value))
   expect positions.is_sorted()
   is_point = (values[4] - values[0]) * 1e13 <= max(-values[0], values[4])
   expect (positions[0], positions[4])
@@ -87,15 +88,15 @@ test "among floats of any size, ticks are shown, apart, and leave no stretch wit
 ) {
   values = data.map(odd => odd.value())
   options = Options {
-    length: 101.0 * size.unit,
+    length: 101.0 * size.factor,
     max_breaks,
     min_gain: 0.0,
-    marker: size.unit,
-    margin: F64(margin) * size.unit,
+    marker: size.factor,
+    margin: F64(margin) * size.factor,
   }
 
   axis = Axis.new(values, options)
-  spacing = F64(portion) * size.unit
+  spacing = F64(portion) * size.factor
   ticks = axis.ticks(spacing, unit, offset * 871) catch problem {
     // Only data that's near one of the limits on a step can need one beyond it.
     expect match problem {

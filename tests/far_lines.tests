@@ -2,7 +2,8 @@
 // in big integers, since a float loses a pixel's worth of value beside a huge one.
 import big { Integer }
 import brokenaxis { Axis, BarPiece, LinePiece, Options, Point, split_line }
-import ./samples { Digits, Few }
+import ./helpers { position_on }
+import ./samples { Digits, Few, Zoom }
 
 // A distance along an axis that's too small to matter.
 const tolerance = 1e-6
@@ -20,36 +21,37 @@ data Far { digits: Digits, remoteness: Remoteness }
 
 fn Far.value(self) -> F64 { F64(@digits) * @remoteness.factor }
 
-// Multiplying by a power of two rounds nothing.
-table Unit | exponent: Int {
-  one      | 0
-  tiny     | -400
-  tiniest  | -1000
-}
+// The largest outliers would overflow if they grew, and so would the scale of subnormal data.
+type ZoomOut = Zoom where -1000 <= it.exponent <= 0
 
 // One end of the line is at an item of the axis's data, or else at a stray value.
 type Choice = Int where 0 <= it <= 4
 
-// An axis, and a line's two values on it. They're all whole numbers of the unit.
+// An axis, and a line's two values on it. They're all whole numbers, times the zoom.
 data Side {
-  usual: Digits,
+  ordinary: Digits,
   width: Few,
   outliers: [Far; 2],
   stray: Far,
   from: Choice,
   to: Choice,
-  unit: Unit,
+  zoom: ZoomOut,
   max_breaks: Few,
   margin: Few,
 }
 
 fn Side.values(self) -> List<F64> {
-  numbers = [F64(@usual), F64(@usual + @width + 1), @outliers[0].value(), @outliers[1].value()]
-  numbers[..].map(number => number.ldexp(@unit.exponent))
+  numbers = [
+    F64(@ordinary),
+    F64(@ordinary + @width + 1),
+    @outliers[0].value(),
+    @outliers[1].value(),
+  ]
+  numbers[..].map(number => number.ldexp(@zoom.exponent))
 }
 
 fn Side.value(self, choice: Choice) -> F64 {
-  @values().get(choice) else @stray.value().ldexp(@unit.exponent)
+  @values().get(choice) else @stray.value().ldexp(@zoom.exponent)
 }
 
 fn Side.axis(self) -> Axis {
@@ -57,9 +59,9 @@ fn Side.axis(self) -> Axis {
   Axis.new(@values(), options)
 }
 
-// Returns a value less the one at the start of the line, as a number of units.
+// Returns a value less the one at the start of the line, without the zoom.
 fn Side.past_start(self, value: F64) -> Integer {
-  whole(value.ldexp(-@unit.exponent)).sub(whole(@value(@from).ldexp(-@unit.exponent)))
+  whole(value.ldexp(-@zoom.exponent)).sub(whole(@value(@from).ldexp(-@zoom.exponent)))
 }
 
 fn whole(number: F64) -> Integer { Integer.from_float(number) else panic("not finite") }
@@ -78,8 +80,8 @@ fn Side.bands(self) -> List<Band> {
     Band {
       bar,
       past_start: @past_start(value),
-      position: axis.position_of(value) else panic("hidden"),
-      per_unit: axis.scale().ldexp(@unit.exponent),
+      position: position_on(axis, value),
+      per_unit: axis.scale().ldexp(@zoom.exponent),
     }
   })
 }

@@ -2,9 +2,7 @@
 import brokenaxis {
   Axis, BarEnd, BarPiece, LineEnd, LinePiece, Options, Point, Range, Tick, Unit, split_line,
 }
-import ./samples { Few, outlier_axis }
-
-const usual = Options { length: 400.0, max_breaks: 2, min_gain: 200.0 }
+import ./samples { Few, outlier_axis, usual, with_outlier }
 
 fn flat_axis() -> Axis { Axis.new([0.3, 0.1 + 0.2, 0.3], usual) }
 
@@ -29,7 +27,7 @@ test "a bar ends in its middle" {
 }
 
 test "its line is level, on both sides of a break in the other axis" {
-  x_axis = Axis.new([12.0, 30.0, 47.0, 943.0], usual, protected: [0.0])
+  x_axis = with_outlier(943.0)
   (from, to) = (Point { x: 12.0, y: 0.3 }, Point { x: 943.0, y: 0.1 + 0.2 })
   pieces = split_line(x_axis, flat_axis(), from, to)
   expect pieces.map(piece => (piece.from.x, piece.from.y, piece.to.x, piece.to.y))

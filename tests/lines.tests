@@ -1,4 +1,5 @@
 import brokenaxis { Axis, Edge, LineEnd, LinePiece, Options, Point, Range, split_line }
+import ./helpers { value_on }
 import ./samples { Chart, Few, Number, Tenths, outlier_axis }
 
 // Each value from 0 to 1000 is its own position.
@@ -270,8 +271,8 @@ test "each piece is on the line, and is only clipped at the end of an axis" (
   (x_scale, y_scale) = (x_axis.scale(), y_axis.scale())
   whole = piece((from.x * x_scale, from.y * y_scale, :tip), (to.x * x_scale, to.y * y_scale, :tip))
   for end in split_line(x_axis, y_axis, from, to).flat_map(part => [part.from, part.to]) {
-    x = x_axis.value_at(end.x) else panic("in a marker")
-    y = y_axis.value_at(end.y) else panic("in a marker")
+    x = value_on(x_axis, end.x)
+    y = value_on(y_axis, end.y)
     expect distance_to(whole, x * x_scale, y * y_scale) < 1e-3
     is_at_an_end = [0.0, x_axis.length].has(end.x) or [0.0, y_axis.length].has(end.y)
     expect end.edge is not :clipped or is_at_an_end

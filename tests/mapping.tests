@@ -1,4 +1,5 @@
 import brokenaxis { Axis, Options }
+import ./helpers { position_on, value_on }
 import ./samples { Chart, Tenths, outlier_axis }
 
 const one_break = Options { length: 400.0, max_breaks: 1, min_gain: 100.0 }
@@ -36,7 +37,7 @@ test "data is drawn at the shared scale, a margin away from any marker" (chart: 
   expect axis.position_of(axis.low()) == 0.0 and axis.position_of(axis.high()) == axis.length
   margin = chart.options().margin - 1e-9
   for value in chart.values() + chart.protected() + chart.ranges().map(range => range.to) {
-    position = axis.position_of(value) else panic("{value} is hidden")
+    position = position_on(axis, value)
     expect axis.breaks().all(cut => position <= cut.start - margin or cut.end + margin <= position)
 
     // Walk up from the low end, through each stretch and marker below the value.
@@ -53,7 +54,7 @@ test "data is drawn at the shared scale, a margin away from any marker" (chart: 
 test "a position leads back to its value" (chart: Chart) {
   axis = chart.axis()
   for value in chart.values() + chart.protected() {
-    back = axis.value_at(axis.position_of(value) else panic("hidden")) else panic("in a marker")
+    back = value_on(axis, position_on(axis, value))
     expect back.is_near(value, 1e-9)
   }
 }
@@ -64,6 +65,6 @@ test "a value leads back to its position" (chart: Chart, step: Tenths) {
   is_in_marker = axis.breaks().any(cut => cut.start < position < cut.end)
   expect (axis.value_at(position) is none) == is_in_marker
   if axis.low() < axis.high() and axis.value_at(position) is some(value) {
-    expect (axis.position_of(value) else panic("hidden")).is_near(position, 1e-4)
+    expect position_on(axis, value).is_near(position, 1e-4)
   }
 }

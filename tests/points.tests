@@ -1,6 +1,7 @@
 // Values that are so close together that they count as a single point.
 import brokenaxis { Axis, Options, Range }
-import ./samples { Few, Number }
+import ./helpers { position_on }
+import ./samples { Few, Number, Span, Zoom }
 
 test "copies that differ by rounding are drawn together, alone or beside any other value" (
   copies: [(Number, Few); 4],
@@ -17,8 +18,8 @@ test "copies that differ by rounding are drawn together, alone or beside any oth
   options = Options { length: 400.0, max_breaks, min_gain: 30.0 * F64(min_gain) }
   axis = Axis.new(pairs.flat_map(((value, rounded)) => [value, rounded]), options)
   for (value, rounded) in pairs {
-    position = axis.position_of(value) else panic("hidden")
-    expect position.is_near(axis.position_of(rounded) else panic("hidden"), 0.001)
+    position = position_on(axis, value)
+    expect position.is_near(position_on(axis, rounded), 0.001)
   }
 }
 
@@ -26,8 +27,6 @@ type Near = Int where -3 <= it <= 3
 
 // Whole numbers near a multiple of 1e13, where a difference of a few may or may not be real.
 data Item { cluster: Near, from: Near, to: Near, is_range: Bool }
-
-data Span { low: Int, high: Int }
 
 const ten_trillion = 10_000_000_000_000
 
@@ -38,10 +37,8 @@ fn Item.spans(self) -> List<Span> {
   [Span { low, high: low }, Span { low: high, high }]
 }
 
-fn Span.width(self) -> Int { @high - @low }
-
-fn Span.is_point(self) -> Bool {
-  i128(@width()) * ten_trillion <= max(@low.abs(), @high.abs())
+fn is_point(span: Span) -> Bool {
+  i128(span.width()) * ten_trillion <= max(span.low.abs(), span.high.abs())
 }
 
 // Follows the rules in README.md in whole numbers, on an axis of 400 where a break costs 24.
@@ -67,29 +64,24 @@ fn stretches_by_the_rules(occupied: [Span], max_breaks: Size, min_gain: Int) -> 
       [kept]
     })
 
-    if after_cut.all(kept => kept.is_point()) { break }
+    if after_cut.all(kept => is_point(kept)) { break }
     stretches = after_cut
   }
 
   stretches
 }
 
-// Multiplying by a power of two rounds nothing.
-table Unit  | exponent: Int {
-  one       | 0
-  subnormal | -1074
-  small     | -60
-  huge      | 970
-}
+// Any larger, and the items would overflow.
+type FiniteZoom = Zoom where it.exponent <= 970
 
 test "gaps are cut until only single points would be left" (
   items: [Item; 4],
   count: Few,
-  unit: Unit,
+  zoom: FiniteZoom,
   max_breaks: Few,
 ) {
   occupied = items[..count % 4 + 1].flat_map(item => item.spans())
-  size = F64(1).ldexp(unit.exponent)
+  size = zoom.factor()
   ranges = occupied.map(span => Range { from: F64(span.low) * size, to: F64(span.high) * size })
 
   // A gain is rounded at extreme sizes, so min_gain is one that no gap comes very close to.

@@ -1,6 +1,14 @@
 // Axes and generated inputs that the other tests share.
 import brokenaxis { Axis, Options, Range }
 
+pub const usual = Options { length: 400.0, max_breaks: 2, min_gain: 200.0 }
+pub const low_gain = Options { ..usual, min_gain: 100.0 }
+
+// With the usual options, it draws 0 to 47 at a scale of 8, and has a break before the outlier.
+pub fn with_outlier(outlier: F64, options: Options = usual) -> Axis {
+  Axis.new([12.0, 30.0, 47.0, outlier], options, protected: [0.0])
+}
+
 // It keeps 0 to 42 at positions 0 to 84, and 998 to 1000 at 96 to 100.
 pub fn outlier_axis() -> Axis {
   options = Options { length: 100.0, max_breaks: 1, min_gain: 50.0, marker: 12.0, margin: 4.0 }
@@ -10,6 +18,28 @@ pub fn outlier_axis() -> Axis {
 pub type Few = Int where 0 <= it <= 6
 pub type Digits = Int where -99 <= it <= 99
 pub type Tenths = Int where 0 <= it <= 200
+
+// The whole numbers from low to high, for models in which nothing rounds.
+pub data Span { low: Int, high: Int }
+
+pub fn Span.width(self) -> Int { @high - @low }
+
+// A power of two that moves a test to another size. Multiplying by one rounds nothing.
+pub table Zoom | exponent: Int {
+  subnormal    | -1074
+  tiniest      | -1000
+  tinier       | -600
+  tiny         | -400
+  smaller      | -60
+  small        | -40
+  one          | 0
+  large        | 40
+  huge         | 600
+  huger        | 970
+  hugest       | 1000
+}
+
+pub fn Zoom.factor(self) -> F64 { F64(1).ldexp(@exponent) }
 
 // A number like those on real charts. Most aren't round in binary, and their sizes vary enough to
 // leave wide gaps.

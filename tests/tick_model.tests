@@ -2,6 +2,7 @@
 // small quantum, tries every step and every multiple, and measures each tick against all the
 // others.
 import brokenaxis { Axis, Options, Range, Stretch, Tick, Unit }
+import ./helpers { position_on }
 import ./samples { Digits, Few, Tenths }
 
 // A quantum is 10^exponent in the values' unit. For times, it's a microsecond.
@@ -114,8 +115,8 @@ fn Case.crowds_itself(self, axis: Axis, step: Int, spacing: F64) -> Bool {
     (low, high) = @data_in(stretch)
     if low == high { continue }
 
-    positions = @multiples_in(axis, stretch, step)
-      .map(multiple => axis.position_of(@kind.value(multiple)) else panic("{multiple} is hidden"))
+    positions =
+      @multiples_in(axis, stretch, step).map(multiple => position_on(axis, @kind.value(multiple)))
     for at, position in positions {
       if positions[..at].any(earlier => not reaches(position - earlier, spacing)) { return true }
     }
@@ -151,7 +152,7 @@ fn Case.ticks_by_the_rules(self, axis: Axis, spacing: F64, pinned: [Int] = []) -
   var kept = List<Tick>()
   for (quanta, step, stretch) in pins + leads + others {
     value = @kind.value(quanta)
-    position = axis.position_of(value) else panic("{value} is hidden")
+    position = position_on(axis, value)
     if kept.all(other => reaches((other.position - position).abs(), spacing)) {
       kept.push(Tick { value, position, step: @kind.value(step), stretch })
     }

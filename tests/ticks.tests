@@ -1,7 +1,6 @@
 // Which ticks an axis has, on the owner's examples and at the limits.
 import brokenaxis { Axis, Options, Problem, Range, Tick, Unit }
-
-const usual = Options { length: 400.0, max_breaks: 2, min_gain: 100.0 }
+import ./samples { low_gain, usual, with_outlier }
 
 fn tick(value: F64, position: F64, step: F64, stretch: Size) -> Tick {
   Tick { value, position, step, stretch }
@@ -16,10 +15,6 @@ fn expect_ticks(actual: [Tick], expected: [Tick]) {
   expect actual.map(it => (it.value, it.step, it.stretch))
     == expected.map(it => (it.value, it.step, it.stretch))
   for at, found in actual { expect found.position.is_near(expected[at].position, 1e-6) }
-}
-
-fn with_outlier(outlier: F64) -> Axis {
-  Axis.new([12.0, 30.0, 47.0, outlier], Options { ..usual, min_gain: 200.0 }, protected: [0.0])
 }
 
 test "the step is the smallest that's long enough, and an outlier gets a tick of its own" {
@@ -38,13 +33,13 @@ test "a huge outlier gets just one" {
 }
 
 test "a stretch with no multiple of the main step leads with a smaller one" {
-  axis = Axis.new([], usual, [Range { from: 0.0, to: 44.0 }, Range { from: 941.0, to: 944.0 }])
+  axis = Axis.new([], low_gain, [Range { from: 0.0, to: 44.0 }, Range { from: 941.0, to: 944.0 }])
   expect_ticks(axis.ticks(40.0), from_zero(9, 5.0) + [tick(942.0, 384.0, 2.0, 1)])
   expect_ticks(axis.ticks(20.0), from_zero(10, 5.0) + [tick(942.0, 384.0, 2.0, 1)])
 }
 
 fn two_outliers() -> Axis {
-  Axis.new([500.0, 940.0], usual, [Range { from: 0.0, to: 44.0 }])
+  Axis.new([500.0, 940.0], low_gain, [Range { from: 0.0, to: 44.0 }])
 }
 
 test "the highest lead goes before the others, and they go before the multiples" {
@@ -57,7 +52,7 @@ test "the highest lead goes before the others, and they go before the multiples"
 }
 
 test "values are the nearest floats to their decimals" {
-  ticks = Axis.new([-0.2, 0.7], Options { ..usual, length: 450.0 }).ticks(50.0)
+  ticks = Axis.new([-0.2, 0.7], Options { ..low_gain, length: 450.0 }).ticks(50.0)
   values = [-0.2, -0.1, 0.0, 0.1, 0.2, 0.3, 0.4, 0.5, 0.6, 0.7]
   expect_ticks(ticks, List.filled_by(10, at => tick(values[at], 50.0 * F64(at), 0.1, 0)))
   expect ticks[2].value.bits() == 0
@@ -73,7 +68,7 @@ fn working_days(second: F64) -> Axis {
     Range { from: 1_799_206_200.0 * second, to: 1_799_235_000.0 * second },
   ]
 
-  Axis.new([], Options { ..usual, length: 624.0 }, ranges)
+  Axis.new([], Options { ..low_gain, length: 624.0 }, ranges)
 }
 
 test "times are round on the user's clock, in seconds or milliseconds" {
@@ -106,8 +101,7 @@ fn expect_even_ticks(unit: Unit, window: Int, step: Int) {
   start = 1_799_020_800_000
   exponent = if unit is :seconds { -3 } else { 0 }
   times = List.filled_by(window / step + 1, at => F64.from_decimal(start + at * step, exponent))
-  ticks = Axis.new([times[0], times[times.size - 1]], Options { ..usual, min_gain: 200.0 })
-    .ticks(40.0, unit)
+  ticks = Axis.new([times[0], times[times.size - 1]], usual).ticks(40.0, unit)
 
   expect ticks.map(it => it.value) == times
   for at, found in ticks {
@@ -129,7 +123,7 @@ test "otherwise they keep a step that's just as long as the spacing" {
 // Returns the main step of some times from 0 and a later range, where a millisecond is 40 long.
 // Rounding draws 1799020800 only 39.997 from the next millisecond, and that 40.006 from its next.
 fn step_beside(later: Range, early_until: F64, margin: F64) -> F64 {
-  options = Options { ..usual, length: 368.0 + 2.0 * margin, margin }
+  options = Options { ..low_gain, length: 368.0 + 2.0 * margin, margin }
   axis = Axis.new([], options, [Range { from: 0.0, to: early_until }, later])
   axis.ticks(39.999, :seconds)[0].step
 }
@@ -152,28 +146,28 @@ test "plain numbers ignore an offset" {
 
 test "a single value has just its lead, and needs no step" {
   value = each(7.0, 5e-324, 1e308)
-  ticks = Axis.new([value], usual).ticks(each(50.0, 1e308), each(Unit.all))
+  ticks = Axis.new([value], low_gain).ticks(each(50.0, 1e308), each(Unit.all))
   expect_ticks(ticks, [tick(value, 200.0, 0.0, 0)])
 }
 
 test "two floats in a row have just one tick" {
-  ticks = Axis.new([0.3, 0.1 + 0.2], usual).ticks(50.0)
+  ticks = Axis.new([0.3, 0.1 + 0.2], low_gain).ticks(50.0)
   expect_ticks(ticks, [tick(0.3, 200.0, 0.0, 0)])
 }
 
 test "a step that falls short by under a millionth is long enough" {
-  axis = Axis.new([0.0, 1.0], Options { ..usual, length: 999_999.0 })
+  axis = Axis.new([0.0, 1.0], Options { ..low_gain, length: 999_999.0 })
   expect axis.ticks(999_999.999).map(it => it.step) == [1.0, 1.0]
   expect axis.ticks(1e6).map(it => it.step) == [2.0]
 }
 
 test "a spacing has to be finite, and at least a millionth of the length" {
-  axis = each(two_outliers(), Axis.new([7.0], usual))
+  axis = each(two_outliers(), Axis.new([7.0], low_gain))
   expect axis.ticks(each(0.0, -1.0, 0.0003, F64.infinity(), F64.nan())) fails :bad_spacing
 }
 
-expect Axis.new([7.0], usual).ticks(0.0004).size == 1
-expect Axis.new([0.0, 1.0], Options { ..usual, length: 1e-320 }).ticks(0.0) fails :bad_spacing
+expect Axis.new([7.0], low_gain).ticks(0.0004).size == 1
+expect Axis.new([0.0, 1.0], Options { ..low_gain, length: 1e-320 }).ticks(0.0) fails :bad_spacing
 
 test "an offset has to be less than a day" {
   (unit, sign) = (each(Unit.all), each(1, -1))
@@ -182,11 +176,11 @@ test "an offset has to be less than a day" {
 }
 
 test "the main step has to be from 1e-300 to 1e300" {
-  tiny = Axis.new([0.0, 4e-300], usual)
+  tiny = Axis.new([0.0, 4e-300], low_gain)
   expect tiny.ticks(51.0, each(Unit.all))[0].step == 1e-300
   expect tiny.ticks(50.0, each(Unit.all)) fails :step_too_small
 
-  huge = Axis.new([0.0, 4e300], usual)
+  huge = Axis.new([0.0, 4e300], low_gain)
   expect huge.ticks(100.0)[0].step == 1e300
   expect huge.ticks(101.0) fails :step_too_large
   expect huge.ticks(86.4, :seconds)[0].step == 8.64e299
@@ -194,23 +188,24 @@ test "the main step has to be from 1e-300 to 1e300" {
 }
 
 test "so does a lead's" {
-  expect Axis.new([1.1e-300, 1.9e-300], usual).ticks(1000.0) fails :step_too_small
+  expect Axis.new([1.1e-300, 1.9e-300], low_gain).ticks(1000.0) fails :step_too_small
 }
 
 test "a step whose multiples crowd each other is passed over at those limits too" {
-  tiny = Axis.new([1e-290, 1.000_000_000_5e-290], usual)
+  tiny = Axis.new([1e-290, 1.000_000_000_5e-290], low_gain)
   expect tiny.ticks(39.9) fails :step_too_small
   expect tiny.ticks(40.0)[0].step == 1e-300
 
   // The middle multiple is drawn 0.000002 from the middle of the axis.
-  huge = Axis.new([1.000_024_74e308, 1.000_024_76e308], usual)
+  huge = Axis.new([1.000_024_74e308, 1.000_024_76e308], low_gain)
   expect huge.ticks(200.000_197)[0].step == 1e300
   expect huge.ticks(200.000_199) fails :step_too_large
 }
 
 test "the step is right where the scale or a step's length would overflow" {
-  expect Axis.new([0.0, 1e-100], Options { ..usual, length: 1e300 }).ticks(5e299)[0].step == 5e-101
-  expect Axis.new([0.0, 1e10], Options { ..usual, length: 1e10 }).ticks(5e299)[0].step == 5e299
+  expect Axis.new([0.0, 1e-100], Options { ..low_gain, length: 1e300 }).ticks(5e299)[0].step
+    == 5e-101
+  expect Axis.new([0.0, 1e10], Options { ..low_gain, length: 1e10 }).ticks(5e299)[0].step == 5e299
 }
 
 // Multiples of 5, in the first stretch of an axis that starts at 0 and whose scale is 8.
@@ -270,7 +265,7 @@ test "a time is pinned in the axis's unit, whatever the clock's offset" {
 }
 
 test "an axis's single value can be pinned" {
-  expect_ticks(Axis.new([7.0], usual).ticks(40.0, pinned: [7.0]), [tick(7.0, 200.0, 0.0, 0)])
+  expect_ticks(Axis.new([7.0], low_gain).ticks(40.0, pinned: [7.0]), [tick(7.0, 200.0, 0.0, 0)])
 }
 
 test "of two pins that are too close, the lower is kept, even across a marker" {
@@ -286,7 +281,7 @@ test "pins that are just the spacing apart are all kept" {
 }
 
 test "a pin that's hidden or off the axis gets no tick, and takes no room" {
-  axis = each(with_outlier(943.0), Axis.new([7.0], usual))
+  axis = each(with_outlier(943.0), Axis.new([7.0], low_gain))
   unseen = each(F64.min_value(), -0.1, 48.1, 500.0, 941.9, 943.1, F64.max_value())
   expect axis.ticks(40.0, pinned: [unseen]) == axis.ticks(40.0)
 }
@@ -297,7 +292,7 @@ test "a pin at the edge of a marker gets its tick" {
 }
 
 test "the first pinned value that isn't finite is refused" {
-  axis = each(with_outlier(943.0), Axis.new([7.0], usual))
+  axis = each(with_outlier(943.0), Axis.new([7.0], low_gain))
   expect axis.ticks(40.0, pinned: [33.0, F64.nan(), F64.infinity()]) fails :bad_pinned(1)
   expect axis.ticks(40.0, pinned: [500.0, 33.0, -F64.infinity()]) fails :bad_pinned(2)
 }
@@ -307,7 +302,7 @@ test "a bad pin is reported after a bad spacing or offset, and before a bad step
   expect with_outlier(943.0).ticks(0.0, pinned: pinned) fails :bad_spacing
   expect with_outlier(943.0).ticks(40.0, offset: 86_400, pinned: pinned) fails :bad_offset
 
-  (tiny, huge) = (Axis.new([0.0, 4e-300], usual), Axis.new([0.0, 4e300], usual))
+  (tiny, huge) = (Axis.new([0.0, 4e-300], low_gain), Axis.new([0.0, 4e300], low_gain))
   expect tiny.ticks(50.0, pinned: pinned) fails :bad_pinned(1)
   expect huge.ticks(101.0, pinned: pinned) fails :bad_pinned(1)
   expect tiny.ticks(50.0, pinned: [0.0]) fails :step_too_small
