@@ -1,9 +1,132 @@
-// Measures how far each piece is from the true line, on axes whose outliers have any size. It works
-// in big integers, since a float loses a pixel's worth of value beside a huge one.
+// Lines whose ends are far beyond the rest of the data, up to the 1e400 limit and past it.
 import big { Integer }
-import brokenaxis { Axis, BarPiece, LinePiece, Options, Point, split_line }
-import ./helpers { position_on }
-import ./samples { Digits, Few, Zoom }
+import brokenaxis { Axis, BarPiece, LinePiece, Options, Point, Range, split_line }
+import ./helpers { piece, point, position_on, to_nine_places }
+import ./samples { Digits, Few, Zoom, plain_axis }
+
+// It keeps 0 to 4 at positions 0 to 376, has a marker from 384 to 392, and draws 1e30 at 400.
+fn huge_outlier_axis() -> Axis {
+  Axis.new([0.0, 4.0, 1e30], Options { length: 400.0, max_breaks: 1, min_gain: 0.0 })
+}
+
+test "a line down from a huge outlier still reaches the small value" {
+  expect split_line(plain_axis(), huge_outlier_axis(), point(10.0, 1e30), point(20.0, 2.0)) == [
+    piece((10.0, 400.0, :tip), (10.0, 392.0, :cut)),
+    piece((20.0, 384.0, :cut), (20.0, 188.0, :tip)),
+  ]
+}
+
+test "a line to or from a huge outlier is cut at the right height near its other end" {
+  x_axis =
+    Axis.new([0.0, 4.0, 1e30], Options { length: 400.0, max_breaks: 1, min_gain: 0.0, margin: 0.0 })
+  (near, far) = (point(0.0, 0.0), point(1e30, 1e30))
+  expect split_line(x_axis, plain_axis(), near, far)
+    == [piece((0.0, 0.0, :tip), (392.0, 4.0, :cut))]
+  expect split_line(x_axis, plain_axis(), far, near)
+    == [piece((392.0, 4.0, :cut), (0.0, 0.0, :tip))]
+}
+
+test "a line from an outlier of one axis to an outlier of the other only crosses two corners" {
+  axis = huge_outlier_axis()
+  expect to_nine_places(split_line(axis, axis, point(0.0, 1e30), point(1e30, 0.0))) == [
+    piece((0.0, 400.0, :tip), (8.0, 392.0, :cut)),
+    piece((392.0, 8.0, :cut), (400.0, 0.0, :tip)),
+  ]
+}
+
+test "a line to an outlier of both axes has the same slope beyond the breaks" {
+  axis = huge_outlier_axis()
+  expect to_nine_places(split_line(axis, axis, point(0.0, 0.0), point(1e30, 1e30))) == [
+    piece((0.0, 0.0, :tip), (384.0, 384.0, :cut)),
+    piece((392.0, 392.0, :cut), (400.0, 400.0, :tip)),
+  ]
+}
+
+test "a line whose ends are both far away still crosses the chart" {
+  far = each(1e30, 8e307)
+  expect split_line(plain_axis(), plain_axis(), point(-far, -far), point(far, far))
+    == [piece((0.0, 0.0, :clipped), (1000.0, 1000.0, :clipped))]
+}
+
+test "an outlier can be 1e400 times the size of the other data" {
+  axis = Axis.new([0.0, 4e-93, 4e307], Options { length: 400.0, max_breaks: 1, min_gain: 0.0 })
+  expect to_nine_places(split_line(axis, axis, point(0.0, 0.0), point(4e307, 2e307)))
+    == [piece((0.0, 0.0, :tip), (384.0, 192.0, :cut))]
+}
+
+// Its kept width is 1e-300, and it has three breaks.
+fn tiny_axis_up_to(outlier: F64) -> Axis {
+  options = Options { length: 400.0, max_breaks: 9, min_gain: 100.0 }
+  Axis.new([1e-300, 2e-300, 1e-290, 1e-280, outlier], options)
+}
+
+fn diagonal_of(axis: Axis) -> List<LinePiece> {
+  split_line(axis, axis, point(axis.low(), axis.low()), point(axis.high(), axis.high()))
+}
+
+test "past that limit a line is refused, and within it the line has just its true pieces" {
+  expect diagonal_of(tiny_axis_up_to(1e300)) fails :line_too_long
+  expect to_nine_places(diagonal_of(tiny_axis_up_to(1e90))) == [
+    piece((0.0, 0.0, :tip), (336.0, 336.0, :cut)),
+    piece((344.0, 344.0, :cut), (360.0, 360.0, :cut)),
+    piece((368.0, 368.0, :cut), (384.0, 384.0, :cut)),
+    piece((392.0, 392.0, :cut), (400.0, 400.0, :tip)),
+  ]
+}
+
+test "a line that one axis shows whole has no such limit" {
+  axis = tiny_axis_up_to(1e300)
+  expect to_nine_places(split_line(axis, axis, point(1e-300, 1e-300), point(1e300, 2e-300))) == [
+    piece((0.0, 0.0, :tip), (336.0, 0.0, :cut)),
+    piece((344.0, 0.0, :cut), (360.0, 0.0, :cut)),
+    piece((368.0, 0.0, :cut), (384.0, 0.0, :cut)),
+    piece((392.0, 328.0, :cut), (400.0, 328.0, :tip)),
+  ]
+}
+
+test "either axis can be past the limit, unless it's a single point, and other refusals go first" {
+  (tiny, plain) = (tiny_axis_up_to(1e300), plain_axis())
+  (from, to) = (point(0.0, 0.0), point(1e300, 1e300))
+  expect split_line(tiny, plain, from, to) fails :line_too_long
+  expect split_line(plain, tiny, to, from) fails :line_too_long
+
+  options = Options { length: 400.0, max_breaks: 0, min_gain: 0.0 }
+  flat = Axis.new([1e-300, each(1e-300, 1.000_000_000_000_01e-300)], options)
+  expect to_nine_places(split_line(flat, plain, point(-1e300, -1e3), point(1e300, 2e3)))
+    == [piece((0.0, 500.0, :clipped), (400.0, 500.0, :clipped))]
+
+  expect split_line(tiny, tiny, from, point(1e300, F64.infinity())) fails :bad_end
+  expect split_line(tiny, tiny, point(0.0, -1e308), point(1e300, 1e308)) fails :too_far_apart
+}
+
+type Power = Int where -320 <= it <= 307
+
+test "at any size, a diagonal has just its true pieces, or else is past the limit and refused" (
+  powers: [Power; 4],
+  margin: Few,
+) {
+  // The kept width is the smallest power of ten, and each of the others is an outlier.
+  options = Options { length: 400.0, max_breaks: 9, min_gain: 100.0, margin: F64(margin) }
+  lowest = powers.min() else panic("empty")
+  for highest in (lowest + 1)..=307 {
+    // Right at the limit, rounding may decide.
+    if highest - lowest == 400 { continue }
+
+    outliers = powers.filter(power => lowest < power < highest) + [highest]
+    range = Range { from: F64.from_decimal(1, lowest), to: F64.from_decimal(2, lowest) }
+    axis = Axis.new(outliers.map(power => F64.from_decimal(1, power)), options, [range])
+    if highest - lowest > 400 {
+      expect diagonal_of(axis) fails :line_too_long
+    } else {
+      corners = axis.stretches.map(kept => (kept.start.round_to(9), kept.end.round_to(9)))
+      expect to_nine_places(diagonal_of(axis)).map(it => (it.from.x, it.from.y, it.to.x, it.to.y))
+        == corners.map(((start, end)) => (start, start, end, end))
+    }
+  }
+}
+
+// The rest of this file measures how far each piece is from the true line. It works in big
+// integers, since a float loses a pixel's worth of value beside a huge one.
 
 // A distance along an axis that's too small to matter.
 const tolerance = 1e-6

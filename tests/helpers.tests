@@ -1,5 +1,5 @@
 // Shorthands and checks that the other tests share.
-import brokenaxis { Axis }
+import brokenaxis { Axis, Edge, LineEnd, LinePiece, Point }
 
 // Returns the position of a value that the axis has to show.
 pub fn position_on(axis: Axis, value: F64) -> F64 {
@@ -9,4 +9,22 @@ pub fn position_on(axis: Axis, value: F64) -> F64 {
 // Returns the value at a position that the axis has to keep.
 pub fn value_on(axis: Axis, position: F64) -> F64 {
   axis.value_at(position) else panic("{position} is in a marker")
+}
+
+pub fn point(x: F64, y: F64) -> Point { Point { x, y } }
+
+pub fn piece(from: (F64, F64, Edge), to: (F64, F64, Edge)) -> LinePiece {
+  LinePiece {
+    from: LineEnd { x: from.0, y: from.1, edge: from.2 },
+    to: LineEnd { x: to.0, y: to.1, edge: to.2 },
+  }
+}
+
+pub fn to_nine_places(pieces: [LinePiece]) -> List<LinePiece> {
+  pieces.map(
+    part => piece(
+      (part.from.x.round_to(9), part.from.y.round_to(9), part.from.edge),
+      (part.to.x.round_to(9), part.to.y.round_to(9), part.to.edge),
+    )
+  )
 }

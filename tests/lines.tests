@@ -1,20 +1,7 @@
-import brokenaxis { Axis, Edge, LineEnd, LinePiece, Options, Point, Range, split_line }
-import ./helpers { value_on }
-import ./samples { Chart, Few, Number, Tenths, outlier_axis }
-
-// Each value from 0 to 1000 is its own position.
-fn plain_axis() -> Axis {
-  Axis.new([0.0, 1000.0], Options { length: 1000.0, max_breaks: 0, min_gain: 0.0 })
-}
-
-fn point(x: F64, y: F64) -> Point { Point { x, y } }
-
-fn piece(from: (F64, F64, Edge), to: (F64, F64, Edge)) -> LinePiece {
-  LinePiece {
-    from: LineEnd { x: from.0, y: from.1, edge: from.2 },
-    to: LineEnd { x: to.0, y: to.1, edge: to.2 },
-  }
-}
+// How lines are split on ordinary charts. far_lines.tests has those with huge outliers.
+import brokenaxis { Axis, LineEnd, LinePiece, Options, Point, split_line }
+import ./helpers { piece, point, value_on }
+import ./samples { Chart, Number, Tenths, outlier_axis, plain_axis }
 
 test "a line is cut where it crosses a break in x" {
   expect split_line(outlier_axis(), plain_axis(), point(0.0, 0.0), point(1000.0, 500.0)) == [
@@ -56,134 +43,20 @@ test "a line that leaves the chart is clipped" {
     == [piece((0.0, 200.0, :clipped), (400.0, 1000.0, :clipped))]
 }
 
-test "a line down from a huge outlier still reaches the small value" {
-  expect split_line(plain_axis(), huge_outlier_axis(), point(10.0, 1e30), point(20.0, 2.0)) == [
-    piece((10.0, 400.0, :tip), (10.0, 392.0, :cut)),
-    piece((20.0, 384.0, :cut), (20.0, 188.0, :tip)),
-  ]
+test "a line that's hidden at both ends shows where it crosses a corner" {
+  axis = outlier_axis()
+  expect split_line(axis, axis, point(-10.0, 20.0), point(50.0, 80.0))
+    == [piece((0.0, 60.0, :clipped), (24.0, 84.0, :cut))]
+  expect split_line(axis, axis, point(0.0, 80.0), point(80.0, 0.0))
+    == [piece((76.0, 84.0, :cut), (84.0, 76.0, :cut))]
 }
 
-test "a line to or from a huge outlier is cut at the right height near its other end" {
-  x_axis =
-    Axis.new([0.0, 4.0, 1e30], Options { length: 400.0, max_breaks: 1, min_gain: 0.0, margin: 0.0 })
-  (near, far) = (point(0.0, 0.0), point(1e30, 1e30))
-  expect split_line(x_axis, plain_axis(), near, far)
-    == [piece((0.0, 0.0, :tip), (392.0, 4.0, :cut))]
-  expect split_line(x_axis, plain_axis(), far, near)
-    == [piece((392.0, 4.0, :cut), (0.0, 0.0, :tip))]
-}
-
-// It keeps 0 to 4 at positions 0 to 376, has a marker from 384 to 392, and draws 1e30 at 400.
-fn huge_outlier_axis() -> Axis {
-  Axis.new([0.0, 4.0, 1e30], Options { length: 400.0, max_breaks: 1, min_gain: 0.0 })
-}
-
-fn to_nine_places(pieces: [LinePiece]) -> List<LinePiece> {
-  pieces.map(
-    part => piece(
-      (part.from.x.round_to(9), part.from.y.round_to(9), part.from.edge),
-      (part.to.x.round_to(9), part.to.y.round_to(9), part.to.edge),
-    )
-  )
-}
-
-test "a line from an outlier of one axis to an outlier of the other only crosses two corners" {
-  axis = huge_outlier_axis()
-  expect to_nine_places(split_line(axis, axis, point(0.0, 1e30), point(1e30, 0.0))) == [
-    piece((0.0, 400.0, :tip), (8.0, 392.0, :cut)),
-    piece((392.0, 8.0, :cut), (400.0, 0.0, :tip)),
-  ]
-}
-
-test "a line to an outlier of both axes has the same slope beyond the breaks" {
-  axis = huge_outlier_axis()
-  expect to_nine_places(split_line(axis, axis, point(0.0, 0.0), point(1e30, 1e30))) == [
-    piece((0.0, 0.0, :tip), (384.0, 384.0, :cut)),
-    piece((392.0, 392.0, :cut), (400.0, 400.0, :tip)),
-  ]
-}
-
-test "an outlier can be 1e400 times the size of the other data" {
-  axis = Axis.new([0.0, 4e-93, 4e307], Options { length: 400.0, max_breaks: 1, min_gain: 0.0 })
-  expect to_nine_places(split_line(axis, axis, point(0.0, 0.0), point(4e307, 2e307)))
-    == [piece((0.0, 0.0, :tip), (384.0, 192.0, :cut))]
-}
-
-// Its kept width is 1e-300, and it has three breaks.
-fn tiny_axis_up_to(outlier: F64) -> Axis {
-  options = Options { length: 400.0, max_breaks: 9, min_gain: 100.0 }
-  Axis.new([1e-300, 2e-300, 1e-290, 1e-280, outlier], options)
-}
-
-fn diagonal_of(axis: Axis) -> List<LinePiece> {
-  split_line(axis, axis, point(axis.low(), axis.low()), point(axis.high(), axis.high()))
-}
-
-test "past that limit a line is refused, and within it the line has just its true pieces" {
-  expect diagonal_of(tiny_axis_up_to(1e300)) fails :line_too_long
-  expect to_nine_places(diagonal_of(tiny_axis_up_to(1e90))) == [
-    piece((0.0, 0.0, :tip), (336.0, 336.0, :cut)),
-    piece((344.0, 344.0, :cut), (360.0, 360.0, :cut)),
-    piece((368.0, 368.0, :cut), (384.0, 384.0, :cut)),
-    piece((392.0, 392.0, :cut), (400.0, 400.0, :tip)),
-  ]
-}
-
-test "a line that one axis shows whole has no such limit" {
-  axis = tiny_axis_up_to(1e300)
-  expect to_nine_places(split_line(axis, axis, point(1e-300, 1e-300), point(1e300, 2e-300))) == [
-    piece((0.0, 0.0, :tip), (336.0, 0.0, :cut)),
-    piece((344.0, 0.0, :cut), (360.0, 0.0, :cut)),
-    piece((368.0, 0.0, :cut), (384.0, 0.0, :cut)),
-    piece((392.0, 328.0, :cut), (400.0, 328.0, :tip)),
-  ]
-}
-
-test "either axis can be past the limit, unless it's a single point, and other refusals go first" {
-  (tiny, plain) = (tiny_axis_up_to(1e300), plain_axis())
-  (from, to) = (point(0.0, 0.0), point(1e300, 1e300))
-  expect split_line(tiny, plain, from, to) fails :line_too_long
-  expect split_line(plain, tiny, to, from) fails :line_too_long
-
-  options = Options { length: 400.0, max_breaks: 0, min_gain: 0.0 }
-  flat = Axis.new([1e-300, each(1e-300, 1.000_000_000_000_01e-300)], options)
-  expect to_nine_places(split_line(flat, plain, point(-1e300, -1e3), point(1e300, 2e3)))
-    == [piece((0.0, 500.0, :clipped), (400.0, 500.0, :clipped))]
-
-  expect split_line(tiny, tiny, from, point(1e300, F64.infinity())) fails :bad_end
-  expect split_line(tiny, tiny, point(0.0, -1e308), point(1e300, 1e308)) fails :too_far_apart
-}
-
-type Power = Int where -320 <= it <= 307
-
-test "at any size, a diagonal has just its true pieces, or else is past the limit and refused" (
-  powers: [Power; 4],
-  margin: Few,
-) {
-  // The kept width is the smallest power of ten, and each of the others is an outlier.
-  options = Options { length: 400.0, max_breaks: 9, min_gain: 100.0, margin: F64(margin) }
-  lowest = powers.min() else panic("empty")
-  for highest in (lowest + 1)..=307 {
-    // Right at the limit, rounding may decide.
-    if highest - lowest == 400 { continue }
-
-    outliers = powers.filter(power => lowest < power < highest) + [highest]
-    range = Range { from: F64.from_decimal(1, lowest), to: F64.from_decimal(2, lowest) }
-    axis = Axis.new(outliers.map(power => F64.from_decimal(1, power)), options, [range])
-    if highest - lowest > 400 {
-      expect diagonal_of(axis) fails :line_too_long
-    } else {
-      corners = axis.stretches.map(kept => (kept.start.round_to(9), kept.end.round_to(9)))
-      expect to_nine_places(diagonal_of(axis)).map(it => (it.from.x, it.from.y, it.to.x, it.to.y))
-        == corners.map(((start, end)) => (start, start, end, end))
-    }
-  }
-}
-
-test "a line whose ends are both far away still crosses the chart" {
-  far = each(1e30, 8e307)
-  expect split_line(plain_axis(), plain_axis(), point(-far, -far), point(far, far))
-    == [piece((0.0, 0.0, :clipped), (1000.0, 1000.0, :clipped))]
+test "a line that stops just at a corner has the x axis's edge" {
+  (from, to) = (point(0.0, 0.0), point(84.0, 2000.0))
+  expect split_line(outlier_axis(), plain_axis(), from, to)
+    == [piece((0.0, 0.0, :tip), (84.0, 1000.0, :cut))]
+  expect split_line(plain_axis(), outlier_axis(), from, point(to.y, to.x))
+    == [piece((0.0, 0.0, :tip), (1000.0, 84.0, :clipped))]
 }
 
 test "a line crosses all of an axis with a single value, at the place where it has that value" {
@@ -277,22 +150,6 @@ test "each piece is on the line, and is only clipped at the end of an axis" (
     is_at_an_end = [0.0, x_axis.length].has(end.x) or [0.0, y_axis.length].has(end.y)
     expect end.edge is not :clipped or is_at_an_end
   }
-}
-
-test "a line that's hidden at both ends shows where it crosses a corner" {
-  axis = outlier_axis()
-  expect split_line(axis, axis, point(-10.0, 20.0), point(50.0, 80.0))
-    == [piece((0.0, 60.0, :clipped), (24.0, 84.0, :cut))]
-  expect split_line(axis, axis, point(0.0, 80.0), point(80.0, 0.0))
-    == [piece((76.0, 84.0, :cut), (84.0, 76.0, :cut))]
-}
-
-test "a line that stops just at a corner has the x axis's edge" {
-  (from, to) = (point(0.0, 0.0), point(84.0, 2000.0))
-  expect split_line(outlier_axis(), plain_axis(), from, to)
-    == [piece((0.0, 0.0, :tip), (84.0, 1000.0, :cut))]
-  expect split_line(plain_axis(), outlier_axis(), from, point(to.y, to.x))
-    == [piece((0.0, 0.0, :tip), (1000.0, 84.0, :clipped))]
 }
 
 fn touches_marker(axis: Axis, position: F64) -> Bool {

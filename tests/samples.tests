@@ -15,6 +15,11 @@ pub fn outlier_axis() -> Axis {
   Axis.new([10.0, 40.0, 1000.0], options, protected: [0.0])
 }
 
+// Each value from 0 to 1000 is its own position.
+pub fn plain_axis() -> Axis {
+  Axis.new([0.0, 1000.0], Options { length: 1000.0, max_breaks: 0, min_gain: 0.0 })
+}
+
 pub type Few = Int where 0 <= it <= 6
 pub type Digits = Int where -99 <= it <= 99
 pub type Tenths = Int where 0 <= it <= 200
