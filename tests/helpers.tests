@@ -1,5 +1,5 @@
 // Shorthands and checks that the other tests share.
-import brokenaxis { Axis, Edge, LineEnd, LinePiece, Point }
+import brokenaxis { Axis, Edge, LineEnd, LinePiece, Point, Tick }
 
 // Returns the position of a value that the axis has to show.
 pub fn position_on(axis: Axis, value: F64) -> F64 {
@@ -27,4 +27,19 @@ pub fn to_nine_places(pieces: [LinePiece]) -> List<LinePiece> {
       (part.to.x.round_to(9), part.to.y.round_to(9), part.to.edge),
     )
   )
+}
+
+pub fn tick(value: F64, position: F64, step: F64, stretch: Size) -> Tick {
+  Tick { value, position, step, stretch }
+}
+
+// So many ticks from 0, in the first stretch of an axis whose scale is 8.
+pub fn from_zero(count: Size, step: F64) -> List<Tick> {
+  List.filled_by(count, at => tick(F64(at) * step, F64(at) * step * 8.0, step, 0))
+}
+
+pub fn expect_ticks(actual: [Tick], expected: [Tick]) {
+  expect actual.map(it => (it.value, it.step, it.stretch))
+    == expected.map(it => (it.value, it.step, it.stretch))
+  for at, found in actual { expect found.position.is_near(expected[at].position, 1e-6) }
 }

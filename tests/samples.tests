@@ -20,6 +20,19 @@ pub fn plain_axis() -> Axis {
   Axis.new([0.0, 1000.0], Options { length: 1000.0, max_breaks: 0, min_gain: 0.0 })
 }
 
+pub fn single_value_axis() -> Axis { Axis.new([7.0], usual) }
+
+// Three days from 9:00 to 17:00, on a clock that's 19800 seconds ahead of UTC.
+pub fn working_days(second: F64) -> Axis {
+  ranges = [
+    Range { from: 1_799_033_400.0 * second, to: 1_799_062_200.0 * second },
+    Range { from: 1_799_119_800.0 * second, to: 1_799_148_600.0 * second },
+    Range { from: 1_799_206_200.0 * second, to: 1_799_235_000.0 * second },
+  ]
+
+  Axis.new([], Options { ..low_gain, length: 624.0 }, ranges)
+}
+
 pub type Few = Int where 0 <= it <= 6
 pub type Digits = Int where -99 <= it <= 99
 pub type Tenths = Int where 0 <= it <= 200
