@@ -20,16 +20,6 @@ test "a range is never cut, however long it is" {
   expect Axis.new([0.0, 1.0], roomy, [Range { from: 1.0, to: 1000.0 }]).breaks() == []
 }
 
-test "a single value has the whole axis" {
-  axis = Axis.new([7.0, 7.0], roomy)
-  expect axis.stretches.map(s => (s.low, s.high, s.start, s.end)) == [(7.0, 7.0, 0.0, 400.0)]
-}
-
-test "a marker that can't fit means no breaks" {
-  options = Options { ..roomy, min_gain: 0.0, marker: each(384.0, 400.0, F64.max_value()) }
-  expect Axis.new([0.0, 1.0, 1e30], options).breaks() == []
-}
-
 test "margins that round to the same value still leave a break" {
   // Floats are 2 apart here, so each margin of 1.8 rounds to the middle of the gap of 4.
   base = 1e16

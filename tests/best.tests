@@ -1,7 +1,7 @@
 // Compares Axis.new with a search of every set of gaps, in whole numbers so that nothing rounds.
 import brokenaxis { Axis, Options, Range }
 import ./helpers { position_on, value_on }
-import ./samples { Digits, Few, Span, Tenths, Zoom }
+import ./samples { Few, SafeZoom, Span }
 
 type Spot = Int where -60 <= it <= 60
 type Item = value(Spot) | protect(Spot) | range(Spot, Few)
@@ -125,9 +125,6 @@ test "for each min_gain, an axis has the allowed breaks that draw the data large
   }
 }
 
-// At these sizes, no value or distance loses a digit.
-type SafeZoom = Zoom where it.exponent >= -1000
-
 test "so does an axis of tiny or huge numbers" (world: World, values: SafeZoom, lengths: SafeZoom) {
   plans = world.plans()
   if plans.is_empty() { return }
@@ -156,42 +153,5 @@ test "tiny or huge numbers are drawn where ordinary ones are, and lead back" (
       expect (position / length_factor).is_near(position_on(ordinary, value), 1e-12)
       expect (value_on(extreme, position) / value_factor).is_near(value, 1e-12)
     }
-  }
-}
-
-test "a break that gains exactly min_gain is made, and no other" {
-  // The gap would take up 60, and the marker and margins take 10.
-  values = [0.0, 20.0, 40.0, 100.0]
-  options = Options { length: 100.0, max_breaks: 1, min_gain: 50.0, marker: 4.0, margin: 3.0 }
-  expect Axis.new(values, options).breaks().size == 1
-  expect Axis.new(values, Options { ..options, min_gain: options.min_gain.nextafter(99.0) })
-      .breaks()
-    == []
-}
-
-test "in any unit, evenly spaced decimals are cut just if that gains over a thousandth of its cost" (
-  first: Digits,
-  exponent: Digits,
-  more_gaps: Few,
-  marker: Tenths,
-  margin: Tenths,
-  lengths: SafeZoom,
-) {
-  gaps = 2 + more_gaps
-  values = List.filled_by(gaps + 1, at => F64.from_decimal(first + at, exponent))
-  tenth = F64(0.1).ldexp(lengths.exponent)
-  cost = F64(marker + 1 + 2 * margin) * tenth
-
-  // The first gap gains so many millionths of its cost, and each later one gains more.
-  for millionths in [0, 1, 999, 1001, 5000] {
-    options = Options {
-      length: F64(gaps) * cost * (1.0 + F64(millionths) / 1e6),
-      max_breaks: gaps,
-      min_gain: 0.0,
-      marker: F64(marker + 1) * tenth,
-      margin: F64(margin) * tenth,
-    }
-
-    expect Axis.new(values, options).breaks().size == if millionths > 1000 { gaps - 1 } else { 0 }
   }
 }

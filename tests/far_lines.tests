@@ -84,16 +84,11 @@ test "a line that one axis shows whole has no such limit" {
   ]
 }
 
-test "either axis can be past the limit, unless it's a single point, and other refusals go first" {
+test "either axis can be past the limit, and other refusals go first" {
   (tiny, plain) = (tiny_axis_up_to(1e300), plain_axis())
   (from, to) = (point(0.0, 0.0), point(1e300, 1e300))
   expect split_line(tiny, plain, from, to) fails :line_too_long
   expect split_line(plain, tiny, to, from) fails :line_too_long
-
-  options = Options { length: 400.0, max_breaks: 0, min_gain: 0.0 }
-  flat = Axis.new([1e-300, each(1e-300, 1.000_000_000_000_01e-300)], options)
-  expect to_nine_places(split_line(flat, plain, point(-1e300, -1e3), point(1e300, 2e3)))
-    == [piece((0.0, 500.0, :clipped), (400.0, 500.0, :clipped))]
 
   expect split_line(tiny, tiny, from, point(1e300, F64.infinity())) fails :bad_end
   expect split_line(tiny, tiny, point(0.0, -1e308), point(1e300, 1e308)) fails :too_far_apart

@@ -2,7 +2,41 @@
 import brokenaxis {
   Axis, BarEnd, BarPiece, LineEnd, LinePiece, Options, Point, Range, Tick, Unit, split_line,
 }
-import ./samples { Few, outlier_axis, usual, with_outlier }
+import ./helpers { expect_positions, expect_ticks, piece, point, tick, to_nine_places }
+import ./samples { Few, outlier_axis, plain_axis, single_value_axis, usual, with_outlier }
+
+test "a single value has the whole axis" {
+  axis = Axis.new([7.0, 7.0], usual)
+  expect axis.stretches.map(s => (s.low, s.high, s.start, s.end)) == [(7.0, 7.0, 0.0, 400.0)]
+}
+
+test "a single value is drawn in the middle" {
+  axis = single_value_axis()
+  expect axis.position_of(7.0) == 200.0
+  expect axis.value_at(each(0.0, 200.0, 400.0)) == 7.0
+}
+
+test "a single value has just its lead, and needs no step" {
+  value = each(7.0, 5e-324, 1e308)
+  ticks = Axis.new([value], usual).ticks(each(50.0, 1e308), each(Unit.all))
+  expect_ticks(ticks, [tick(value, 200.0, 0.0, 0)])
+}
+
+test "an axis's single value can be pinned" {
+  expect_ticks(single_value_axis().ticks(40.0, pinned: [7.0]), [tick(7.0, 200.0, 0.0, 0)])
+}
+
+test "a line crosses all of an axis with a single value, at the place where it has that value" {
+  single = Axis.new([7.0], Options { length: 400.0, max_breaks: 0, min_gain: 0.0 })
+  (from, to) = (point(0.0, 0.0), point(14.0, 14.0))
+  expect split_line(single, plain_axis(), from, to)
+    == [piece((0.0, 7.0, :clipped), (400.0, 7.0, :clipped))]
+  expect split_line(plain_axis(), single, from, to)
+    == [piece((7.0, 0.0, :clipped), (7.0, 400.0, :clipped))]
+  expect split_line(single, single, from, to)
+    == [piece((0.0, 0.0, :clipped), (400.0, 400.0, :clipped))]
+  expect split_line(single, single, from, point(14.0, 15.0)) == []
+}
 
 fn flat_axis() -> Axis { Axis.new([0.3, 0.1 + 0.2, 0.3], usual) }
 
@@ -34,16 +68,37 @@ test "its line is level, on both sides of a break in the other axis" {
     == [(96.0, 200.0, 384.0, 200.0), (392.0, 200.0, 400.0, 200.0)]
 }
 
+test "two floats in a row have just one tick" {
+  ticks = Axis.new([0.3, 0.1 + 0.2], usual).ticks(50.0)
+  expect_ticks(ticks, [tick(0.3, 200.0, 0.0, 0)])
+}
+
 test "a small difference that's real still fills the axis" {
   (low, high) = each((100.0, 100.000000001), (0.0, 1e-17))
   axis = Axis.new([low, high], usual)
   expect axis.position_of(low) == 0.0 and axis.position_of(high) == 400.0
 }
 
+test "an axis is flat up to a difference of exactly 1e-13 of its larger value" {
+  sign = each(1.0, -1.0)
+  point = [sign * (1e13 - 1.0), sign * 1e13]
+  expect_positions(Axis.new(point, usual), point, [200.0, 200.0])
+
+  wider = [sign * (1e13 - 2.0), sign * (1e13 - 1.0)].sorted()
+  expect_positions(Axis.new(wider, usual), wider, [0.0, 400.0])
+}
+
 test "times since 1970 are flat within about 0.18 ms" {
   start = 1_799_020_800.0
   expect Axis.new([start, start + 0.000_17], usual).position_of(start) == 200.0
   expect Axis.new([start, start + 0.000_19], usual).position_of(start) == 0.0
+}
+
+test "a flat axis is never past the 1e400 limit on lines" {
+  options = Options { length: 400.0, max_breaks: 0, min_gain: 0.0 }
+  flat = Axis.new([1e-300, each(1e-300, 1.000_000_000_000_01e-300)], options)
+  expect to_nine_places(split_line(flat, plain_axis(), point(-1e300, -1e3), point(1e300, 2e3)))
+    == [piece((0.0, 500.0, :clipped), (400.0, 500.0, :clipped))]
 }
 
 // At any normal size, this many floats in a row are within 1e-13 of it.

@@ -11,6 +11,16 @@ pub fn value_on(axis: Axis, position: F64) -> F64 {
   axis.value_at(position) else panic("{position} is in a marker")
 }
 
+pub fn expect_positions(axis: Axis, values: [F64], positions: [F64]) {
+  for at, value in values { expect position_on(axis, value).is_near(positions[at], 1e-6) }
+}
+
+// Each gap is given by the data at its two ends.
+pub fn expect_breaks_in(axis: Axis, gaps: [(F64, F64)]) {
+  expect axis.breaks().size == gaps.size
+  for at, cut in axis.breaks() { expect gaps[at].0 <= cut.low and cut.high <= gaps[at].1 }
+}
+
 pub fn point(x: F64, y: F64) -> Point { Point { x, y } }
 
 pub fn piece(from: (F64, F64, Edge), to: (F64, F64, Edge)) -> LinePiece {

@@ -1,5 +1,5 @@
 // How lines are split on ordinary charts. far_lines.tests has those with huge outliers.
-import brokenaxis { Axis, LineEnd, LinePiece, Options, Point, split_line }
+import brokenaxis { Axis, LineEnd, LinePiece, Point, split_line }
 import ./helpers { piece, point, value_on }
 import ./samples { Chart, Number, Tenths, outlier_axis, plain_axis }
 
@@ -57,18 +57,6 @@ test "a line that stops just at a corner has the x axis's edge" {
     == [piece((0.0, 0.0, :tip), (84.0, 1000.0, :cut))]
   expect split_line(plain_axis(), outlier_axis(), from, point(to.y, to.x))
     == [piece((0.0, 0.0, :tip), (1000.0, 84.0, :clipped))]
-}
-
-test "a line crosses all of an axis with a single value, at the place where it has that value" {
-  single = Axis.new([7.0], Options { length: 400.0, max_breaks: 0, min_gain: 0.0 })
-  (from, to) = (point(0.0, 0.0), point(14.0, 14.0))
-  expect split_line(single, plain_axis(), from, to)
-    == [piece((0.0, 7.0, :clipped), (400.0, 7.0, :clipped))]
-  expect split_line(plain_axis(), single, from, to)
-    == [piece((7.0, 0.0, :clipped), (7.0, 400.0, :clipped))]
-  expect split_line(single, single, from, to)
-    == [piece((0.0, 0.0, :clipped), (400.0, 400.0, :clipped))]
-  expect split_line(single, single, from, point(14.0, 15.0)) == []
 }
 
 test "a line that can't be measured is refused" {

@@ -15,12 +15,6 @@ test "what's hidden or off the axis maps to nothing" {
   expect outlier_axis().value_at(each(-0.1, 84.1, 95.9, 100.1, F64.nan())) is none
 }
 
-test "a single value is drawn in the middle" {
-  axis = Axis.new([7.0], one_break)
-  expect axis.position_of(7.0) == 200.0
-  expect axis.value_at(each(0.0, 200.0, 400.0)) == 7.0
-}
-
 test "an outlier of any size keeps its margin, and leaves the rest their room" {
   outlier = each(1e6, 1e20, 1e300, F64.max_value())
   axis = Axis.new([0.0, 2.0, 4.0, outlier], one_break)

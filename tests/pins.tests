@@ -59,10 +59,6 @@ test "a time is pinned in the axis's unit, whatever the clock's offset" {
   )
 }
 
-test "an axis's single value can be pinned" {
-  expect_ticks(single_value_axis().ticks(40.0, pinned: [7.0]), [tick(7.0, 200.0, 0.0, 0)])
-}
-
 test "of two pins that are too close, the lower is kept, even across a marker" {
   axis = with_outlier(943.0)
   (lower, higher) = each((33.0, 37.0), (0.3, 0.1 + 0.2), (47.0, 943.0))

@@ -1,7 +1,50 @@
-// Values that are so close together that they count as a single point.
+// Which gaps are cut beside values so close together that they count as a single point.
+// flat.tests has the axes that are nothing but one such point.
 import brokenaxis { Axis, Options, Range }
-import ./helpers { position_on }
-import ./samples { Few, Number, Span, Zoom }
+import ./helpers { expect_breaks_in, expect_positions, position_on }
+import ./samples { Few, Number, Span, Zoom, low_gain }
+
+test "a rounding error isn't left to fill the axis" {
+  values = [0.0, 0.3, 0.1 + 0.2, 1.0]
+  axis = Axis.new(values, low_gain)
+  expect_breaks_in(axis, [(0.1 + 0.2, 1.0)])
+  expect_positions(axis, values, [0.0, 376.0, 376.0, 400.0])
+}
+
+test "a small difference that's real may fill it" {
+  axis = Axis.new([0.0, 0.3, 0.301, 1.0], low_gain)
+  expect_breaks_in(axis, [(0.0, 0.3), (0.301, 1.0)])
+  expect_positions(axis, [0.3, 0.301], [24.0, 376.0])
+
+  expect_positions(Axis.new([0.0, 1e-17, 1.0], low_gain), [0.0, 1e-17], [0.0, 376.0])
+}
+
+test "so may a millisecond between two times" {
+  times = [1_700_000_000_000.0, 1_700_000_000_001.0, 1_700_086_400_000.0]
+  axis = Axis.new(times, low_gain)
+  expect_breaks_in(axis, [(times[1], times[2])])
+  expect_positions(axis, times, [0.0, 376.0, 400.0])
+}
+
+test "a range or a lower max_breaks keeps a small difference small" {
+  values = [0.0, 0.3, 0.301, 1.0]
+  with_range = Axis.new(values, low_gain, [Range { from: 0.0, to: 0.3 }])
+  for axis in [with_range, Axis.new(values, Options { ..low_gain, max_breaks: 1 })] {
+    expect_positions(axis, values, [0.0, 376.0 * 0.3 / 0.301, 376.0, 400.0])
+  }
+}
+
+test "a difference of exactly 1e-13 of the larger value is a point, and no more is" {
+  sign = each(1.0, -1.0)
+  expect Axis.new([0.0, sign * (1e13 - 1.0), sign * 1e13], low_gain).breaks().size == 0
+  expect Axis.new([0.0, sign * (1e13 - 2.0), sign * (1e13 - 1.0)], low_gain).breaks().size == 1
+}
+
+test "a gap that's kept for leaving only points ends the search" {
+  // The gap of 1 would gain a little, if it had a turn.
+  options = Options { ..low_gain, min_gain: 0.0, marker: 1e-12, margin: 0.0 }
+  expect Axis.new([0.0, 1e13 - 1.0, 1e13], options).breaks().size == 0
+}
 
 test "copies that differ by rounding are drawn together, alone or beside any other value" (
   copies: [(Number, Few); 4],

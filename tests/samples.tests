@@ -59,6 +59,9 @@ pub table Zoom | exponent: Int {
 
 pub fn Zoom.factor(self) -> F64 { F64(1).ldexp(@exponent) }
 
+// At these sizes, no value or distance loses a digit.
+pub type SafeZoom = Zoom where it.exponent >= -1000
+
 // A number like those on real charts. Most aren't round in binary, and their sizes vary enough to
 // leave wide gaps.
 pub data Number { digits: Digits, power: Few }

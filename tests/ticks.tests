@@ -120,17 +120,6 @@ test "plain numbers ignore an offset" {
   expect two_outliers().ticks(40.0, offset: 3) == two_outliers().ticks(40.0)
 }
 
-test "a single value has just its lead, and needs no step" {
-  value = each(7.0, 5e-324, 1e308)
-  ticks = Axis.new([value], low_gain).ticks(each(50.0, 1e308), each(Unit.all))
-  expect_ticks(ticks, [tick(value, 200.0, 0.0, 0)])
-}
-
-test "two floats in a row have just one tick" {
-  ticks = Axis.new([0.3, 0.1 + 0.2], low_gain).ticks(50.0)
-  expect_ticks(ticks, [tick(0.3, 200.0, 0.0, 0)])
-}
-
 test "a step that falls short by under a millionth is long enough" {
   axis = Axis.new([0.0, 1.0], Options { ..low_gain, length: 999_999.0 })
   expect axis.ticks(999_999.999).map(it => it.step) == [1.0, 1.0]
