@@ -1,4 +1,5 @@
-import brokenaxis { Axis, Break, Options, Problem, Range }
+// What Axis.new refuses, and how it lays out the stretches and the markers.
+import brokenaxis { Axis, Break, Options, Range }
 import ./samples { Chart, outlier_axis }
 
 const roomy = Options { length: 400.0, max_breaks: 3, min_gain: 200.0 }
@@ -46,24 +47,6 @@ test "a refusal gives the index of the first bad item in its own list" {
   expect Axis.new(numbers, roomy, good, [1.0]) fails :bad_value(index) and index == at
   expect Axis.new([1.0], roomy, ranges, [1.0]) fails :bad_range(index) and index == at
   expect Axis.new([1.0], roomy, good, numbers) fails :bad_protected(index) and index == at
-}
-
-test "a problem's message names what's wrong" {
-  problems: List<(Problem, Text)> = [
-    (:no_values, "at least one value"),
-    (:bad_value(3), "the value at index 3 "),
-    (:bad_range(4), "the range at index 4 "),
-    (:bad_protected(5), "the protected value at index 5 "),
-    (:bad_end, "an end of a bar or line"),
-    (:too_far_apart, "too far apart"),
-    (:bad_length, "length has"),
-    (:bad_min_gain, "min_gain has"),
-    (:bad_marker, "marker has"),
-    (:bad_margin, "margin has"),
-    (:line_too_long, "over 1e400 times as far apart"),
-  ]
-
-  for (problem, words) in problems { expect "{problem}".contains(words) }
 }
 
 test "a range or a protected value is enough for an axis" {

@@ -1,3 +1,4 @@
+// How bars are split.
 import brokenaxis { Axis, BarEnd, BarPiece, Edge, Options }
 import ./helpers { position_on }
 import ./samples { Chart, Number, outlier_axis }

@@ -1,3 +1,4 @@
+// How values and positions map to each other.
 import brokenaxis { Axis, Options }
 import ./helpers { position_on, value_on }
 import ./samples { Chart, Tenths, outlier_axis }

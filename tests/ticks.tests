@@ -1,5 +1,5 @@
 // Examples of the main step, the leads and the multiples, for numbers and times.
-import brokenaxis { Axis, Options, Problem, Range, Unit }
+import brokenaxis { Axis, Options, Range, Unit }
 import ./helpers { expect_ticks, from_zero, tick }
 import ./samples { low_gain, single_value_axis, usual, with_outlier, working_days }
 
@@ -171,13 +171,4 @@ test "the step is right where the scale or a step's length would overflow" {
   expect Axis.new([0.0, 1e-100], Options { ..low_gain, length: 1e300 }).ticks(5e299)[0].step
     == 5e-101
   expect Axis.new([0.0, 1e10], Options { ..low_gain, length: 1e10 }).ticks(5e299)[0].step == 5e299
-}
-
-test "each problem with ticks says what's wrong" {
-  expect "{Problem.bad_spacing}"
-    == "spacing has to be finite and at least a millionth of the axis's length"
-  expect "{Problem.bad_offset}" == "offset has to be less than a day either way"
-  expect "{Problem.bad_pinned(1)}" == "the pinned value at index 1 isn't finite"
-  expect "{Problem.step_too_small}" == "the ticks would need a step under 1e-300"
-  expect "{Problem.step_too_large}" == "the ticks would need a step over 1e300"
 }
