@@ -67,6 +67,19 @@ test "options that make no sense are refused" {
   }
 }
 
+test "of several problems, the options' are reported in their order, and then the data's" {
+  var options = Options { length: 0.0, max_breaks: 2, min_gain: -1.0, marker: 0.0, margin: -1.0 }
+  expect Axis.new([], options) fails :bad_length
+  options.length = 400.0
+  expect Axis.new([], options) fails :bad_min_gain
+  options.min_gain = 200.0
+  expect Axis.new([], options) fails :bad_marker
+  options.marker = 8.0
+  expect Axis.new([], options) fails :bad_margin
+  options.margin = 8.0
+  expect Axis.new([], options) fails :no_values
+}
+
 test "an axis reaches from the lowest thing that it's given to the highest" (chart: Chart) {
   all = chart.values()
     + chart.protected()

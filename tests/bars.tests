@@ -1,7 +1,7 @@
 // How bars are split.
-import brokenaxis { Axis, BarEnd, BarPiece, Edge, Options }
+import brokenaxis { Axis, BarEnd, BarPiece, Edge, Options, Range }
 import ./helpers { position_on }
-import ./samples { Chart, Number, outlier_axis }
+import ./samples { Chart, Number, low_gain, outlier_axis, usual, with_outlier }
 
 fn end(value: F64, position: F64, edge: Edge) -> BarEnd { BarEnd { value, position, edge } }
 
@@ -32,6 +32,31 @@ test "a bar that ends in a break is cut, and one that only reaches it isn't" {
 test "a bar that's all hidden or off the axis has no pieces" {
   (from, to) = each((50.0, 900.0), (-9.0, -1.0), (1001.0, 1002.0))
   expect outlier_axis().split_bar(from, to) == []
+}
+
+test "a bar with no length has one piece, unless it's hidden" {
+  tip = end(30.0, 240.0, :tip)
+  expect with_outlier(943.0).split_bar(30.0, 30.0) == [BarPiece { from: tip, to: tip }]
+  expect with_outlier(943.0).split_bar(500.0, 500.0) == []
+}
+
+test "a bar that points down across two breaks has its pieces from the top down" {
+  axis = Axis.new([-900.0, 943.0], low_gain, [Range { from: 0.0, to: 44.0 }])
+  expect axis.split_bar(943.0, -900.0) == [
+    BarPiece { from: end(943.0, 400.0, :tip), to: end(942.0, 392.0, :cut) },
+    BarPiece { from: end(45.0, 384.0, :cut), to: end(-1.0, 16.0, :cut) },
+    BarPiece { from: end(-899.0, 8.0, :cut), to: end(-900.0, 0.0, :tip) },
+  ]
+}
+
+test "with a margin of 0, a lone outlier's bar is no taller than the next one" {
+  axis = with_outlier(943.0, Options { ..usual, margin: 0.0 })
+  baseline = end(0.0, 0.0, :tip)
+  expect axis.split_bar(0.0, 47.0) == [BarPiece { from: baseline, to: end(47.0, 392.0, :tip) }]
+  expect axis.split_bar(0.0, 943.0) == [
+    BarPiece { from: baseline, to: end(47.0, 392.0, :cut) },
+    BarPiece { from: end(943.0, 400.0, :cut), to: end(943.0, 400.0, :tip) },
+  ]
 }
 
 test "the bar of an outlier too large for its margin still shows past the marker" {

@@ -1,7 +1,7 @@
 // Which gaps are cut, by what they gain. points.tests has the rule on single points.
 import brokenaxis { Axis, Options, Range }
 import ./helpers { expect_breaks_in, expect_positions }
-import ./samples { Digits, Few, SafeZoom, Tenths, low_gain, usual }
+import ./samples { Digits, Few, SafeZoom, Tenths, low_gain, usual, with_outlier }
 
 test "evenly spaced values aren't cut, however many breaks are allowed" {
   options = Options { ..low_gain, length: 1000.0, max_breaks: each(26, 28, 100) }
@@ -22,6 +22,17 @@ test "equal gaps are cut from the lowest up, if the first gains enough by itself
   axis = Axis.new(values, Options { ..low_gain, max_breaks: 4, min_gain: 76.0 })
   expect_breaks_in(axis, [(0.0, 25.0), (25.0, 50.0), (50.0, 75.0)])
   expect_positions(axis, [25.0, 50.0, 75.0, 100.0], [24.0, 48.0, 72.0, 400.0])
+}
+
+test "rounding decides between gaps that are only equal as decimals" {
+  options = Options { ..usual, max_breaks: 1, min_gain: 50.0 }
+  whole = Axis.new([0.0, 1.0, 2.0, 3.0, 4.0], options)
+  expect_breaks_in(whole, [(0.0, 1.0)])
+  expect whole.breaks().map(cut => (cut.start, cut.end)) == [(8.0, 16.0)]
+
+  tenths = Axis.new([0.0, 0.1, 0.2, 0.3, 0.4], options)
+  expect_breaks_in(tenths, [(0.3, 0.4)])
+  expect tenths.breaks().map(cut => (cut.start, cut.end)) == [(384.0, 392.0)]
 }
 
 test "a gap that gains next to nothing isn't cut, in whole numbers or in tenths" {
@@ -80,6 +91,15 @@ test "equal nights are all cut if the first gains enough, and otherwise none is"
 test "a marker that can't fit means no breaks" {
   options = Options { ..usual, min_gain: 0.0, marker: each(384.0, 400.0, F64.max_value()) }
   expect Axis.new([0.0, 1.0, 1e30], options).breaks() == []
+}
+
+test "on an axis whose length is 1, a break needs a smaller marker and margin than the default" {
+  options = Options { ..usual, length: 1.0, min_gain: 0.5 }
+  expect with_outlier(943.0, options).breaks() == []
+
+  axis = with_outlier(943.0, Options { ..options, marker: 0.02, margin: 0.02 })
+  expect axis.breaks() is [cut] and cut.start.is_near(0.96, 1e-6) and cut.end.is_near(0.98, 1e-6)
+  expect_positions(axis, [30.0], [0.6])
 }
 
 test "a break that gains exactly min_gain is made, and no other" {

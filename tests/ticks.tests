@@ -72,6 +72,12 @@ test "with no offset, times are round in UTC" {
   expect_ticks(working_days(1.0).ticks(60.0, :seconds), expected)
 }
 
+test "times before 1970 are round too, on a clock that's behind UTC" {
+  times = [-68_400.0, -46_800.0, -25_200.0, -3600.0]
+  expected = List.filled_by(4, at => tick(times[at], 83.333_333 + 100.0 * F64(at), 21_600.0, 0))
+  expect_ticks(Axis.new([-86_400.0, 0.0], usual).ticks(100.0, :seconds, offset: -18_000), expected)
+}
+
 // Expects a window of time to have a tick at each step. Both are given in milliseconds.
 fn expect_even_ticks(unit: Unit, window: Int, step: Int) {
   start = 1_799_020_800_000
