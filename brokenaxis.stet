@@ -17,7 +17,7 @@ import ./planning/layout
 import ./planning/points { is_point }
 import ./planning/proofs/products { is_ordinary_length }
 import ./planning/scale { Scale }
-import ./planning/spacing { Spacing, is_the_marker_asked_for }
+import ./planning/ruler { Ruler, is_the_marker_asked_for }
 import ./ticking/leads { lead_of }
 import ./ticking/steps { Step }
 import ./ticking/turns { are_spaced, crowd, is_enough, take_turns }
@@ -189,17 +189,17 @@ fn plan(survey: Survey, options: Options) -> Axis {
 
   Options { length, max_breaks: _, min_gain: _, marker, margin } = options
   budget = options.budget()
-  spacing = budget.spacing
+  ruler = budget.ruler
   cuts = choice.choose(survey, budget)
 
   // A single point's width is only rounding, so it counts as none.
   is_flat = is_point(survey.extent.low, survey.extent.high)
   shared = Scale {
     width: if is_flat { 0.0 } else { choice.kept_width(survey.extent, cuts) },
-    room: spacing.distance(spacing.room_after(cuts.size)),
+    room: ruler.distance(ruler.room_after(cuts.size)),
   }
 
-  stretches = layout.lay_out(survey.extent, cuts, shared, spacing)
+  stretches = layout.lay_out(survey.extent, cuts, shared, ruler)
   proof layout.have_the_kept_width(stretches, survey.extent, cuts, stretches.size)
   axis = Axis { length, stretches, shared }
 
@@ -208,7 +208,7 @@ fn plan(survey: Survey, options: Options) -> Axis {
     prove every at in 1..axis.stretches.size {
       (axis.stretches[at].start - axis.stretches[at - 1].end).is_near(marker, length * 1e-12)
     } by {
-      is_the_marker_asked_for(spacing, axis.stretches[at - 1].end, axis.stretches[at].start, marker)
+      is_the_marker_asked_for(ruler, axis.stretches[at - 1].end, axis.stretches[at].start, marker)
     }
   }
 
@@ -242,7 +242,7 @@ internal fn Options.budget(self) -> Budget {
   proved require @make_sense()
 
   Budget {
-    spacing: Spacing.new(@length, @marker, @margin),
+    ruler: Ruler.new(@length, @marker, @margin),
     max_breaks: @max_breaks,
     min_gain: @min_gain,
   }

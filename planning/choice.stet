@@ -6,9 +6,9 @@ import ./gaps { Interval, Survey, add_widths, are_in_order, width_of_first }
 import ./points
 import ./proofs/products { is_ordinary_length }
 import ./scale { Scale }
-import ./spacing { Spacing, distances_add_up, is_no_less_than_a_grain, leaves_no_more_room }
+import ./ruler { Ruler, distances_add_up, is_no_less_than_a_grain, leaves_no_more_room }
 
-pub data Budget { spacing: Spacing, max_breaks: Size, min_gain: F64 }
+pub data Budget { ruler: Ruler, max_breaks: Size, min_gain: F64 }
 
 // Returns the gaps to cut, from lowest to highest.
 //
@@ -17,7 +17,7 @@ pub data Budget { spacing: Spacing, max_breaks: Size, min_gain: F64 }
 pub fn choose(survey: Survey, budget: Budget) -> List<Interval> {
   proved require are_in_order(survey.gaps, survey.extent)
 
-  claim result.size <= budget.max_breaks and budget.spacing.fits(result.size)
+  claim result.size <= budget.max_breaks and budget.ruler.fits(result.size)
   claim every cut in result { survey.gaps.has(cut) }
   claim are_in_order(result, survey.extent)
 
@@ -44,7 +44,7 @@ pub fn choose(survey: Survey, budget: Budget) -> List<Interval> {
 fn Budget.count_worth_cutting(self, survey: Survey, turns: [Interval]) -> Size {
   proved require are_in_order(survey.gaps, survey.extent)
 
-  claim result <= @max_breaks and result <= turns.size and @spacing.fits(result)
+  claim result <= @max_breaks and result <= turns.size and @ruler.fits(result)
   claim every turn in 0..result { @is_met_at(survey, turns, turn) }
   claim result == @max_breaks or not @is_met_at(survey, turns, result)
 
@@ -115,11 +115,11 @@ pub spec fn Budget.is_met_at(self, survey: Survey, turns: [Interval], turn: Size
 fn Budget.is_worth_cutting(self, gap: F64, kept: F64, breaks: Size) -> Bool {
   require gap >= 0.0, kept >= 0.0, breaks > 0
 
-  if not @spacing.fits(breaks) { return false }
+  if not @ruler.fits(breaks) { return false }
 
-  room = @spacing.distance(@spacing.room_after(breaks - 1))
+  room = @ruler.distance(@ruler.room_after(breaks - 1))
   without_break = Scale { width: add_widths(kept, gap), room }
-  cost = @spacing.distance(@spacing.break_cost())
+  cost = @ruler.distance(@ruler.break_cost())
   gain = without_break.distance_of(gap) - cost
 
   // Up to a thousandth of the cost counts as nothing, since rounding alone can give a small gain.

@@ -3,7 +3,7 @@ import ./gaps
 // Returns the ends of the gaps that are cut on an axis of 100, where a break costs 10.
 fn cuts_among(values: [F64], max_breaks: Size, min_gain: F64) -> List<(F64, F64)> {
   found = gaps.survey(values.map(value => Interval { low: value, high: value })) else panic("empty")
-  budget = Budget { spacing: Spacing.new(100.0, 10.0, 0.0), max_breaks, min_gain }
+  budget = Budget { ruler: Ruler.new(100.0, 10.0, 0.0), max_breaks, min_gain }
   choose(found, budget).map(cut => (cut.low, cut.high))
 }
 
@@ -82,11 +82,7 @@ test "the choice is allowed, and no other set of gaps gives a larger scale" (
   }
 
   whole = reach + 1
-  budget = Budget {
-    spacing: Spacing.new(100.0, F64(cost), 0.0),
-    max_breaks,
-    min_gain: F64(min_gain),
-  }
+  budget = Budget { ruler: Ruler.new(100.0, F64(cost), 0.0), max_breaks, min_gain: F64(min_gain) }
 
   cuts = choose(gaps.survey(occupied) else panic("empty"), budget)
   if whole == 0 {

@@ -6,8 +6,8 @@ import ./gaps { Interval, add_widths, are_in_order, kept_high, kept_low, width_o
 import ./points { is_point }
 import ./proofs/products { are_in_range, is_ordinary_length, slack_of }
 import ./scale { Scale, keeps_order }
-import ./spacing {
-  Grains, Spacing, distances_add_up, distances_keep_order, is_no_less_than_a_grain, leaves_a_marker,
+import ./ruler {
+  Grains, Ruler, distances_add_up, distances_keep_order, is_no_less_than_a_grain, leaves_a_marker,
   rounding_keeps_order, rounds_to_a_near_grain,
 }
 
@@ -71,50 +71,45 @@ pub spec fn data_width(stretches: [Stretch], count: Int) -> F64 {
 }
 
 // Returns one stretch more than there are cuts.
-pub fn lay_out(
-  extent: Interval,
-  cuts: [Interval],
-  scale: Scale,
-  spacing: Spacing,
-) -> List<Stretch> {
+pub fn lay_out(extent: Interval, cuts: [Interval], scale: Scale, ruler: Ruler) -> List<Stretch> {
   proved require are_in_order(cuts, extent)
-  proved require spacing.fits(cuts.size)
+  proved require ruler.fits(cuts.size)
   proved require if is_point(extent.low, extent.high) {
     cuts.size == 0 and scale.width == 0.0
   } else {
     identical(scale.width, width_of_first(extent, cuts, cuts.size + 1))
   }
 
-  proved require identical(scale.room, spacing.distance(spacing.room_after(cuts.size)))
-  proved require if is_ordinary_length(spacing.length) { spacing.is_ordinary() }
+  proved require identical(scale.room, ruler.distance(ruler.room_after(cuts.size)))
+  proved require if is_ordinary_length(ruler.length) { ruler.is_ordinary() }
 
-  claim result.size == cuts.size + 1 and fill_axis(result, spacing.length)
+  claim result.size == cuts.size + 1 and fill_axis(result, ruler.length)
   claim result[0].low == extent.low and result[cuts.size].high == extent.high
   claim every at, cut in cuts {
     cut.low <= result[at].high and result[at + 1].low <= cut.high
   }
 
-  claim every at in 1..result.size { spacing.has_marker(result[at - 1].end, result[at].start) }
-  claim every stretch in result { is_to_scale(stretch, scale, spacing.length) }
+  claim every at in 1..result.size { ruler.has_marker(result[at - 1].end, result[at].start) }
+  claim every stretch in result { is_to_scale(stretch, scale, ruler.length) }
   claim lie_between(result, extent, cuts)
-  claim if is_point(extent.low, extent.high) { are_centered(result, spacing.length) }
+  claim if is_point(extent.low, extent.high) { are_centered(result, ruler.length) }
 
   // A single point has no scale to fill the axis with, so it goes in the middle.
   if is_point(extent.low, extent.high) {
-    middle = Interval { low: spacing.length / 2.0, high: spacing.length / 2.0 }
+    middle = Interval { low: ruler.length / 2.0, high: ruler.length / 2.0 }
     Interval { low, high } = extent
-    return [Stretch { low, high, start: 0.0, end: spacing.length, occupied: extent, drawn: middle }]
+    return [Stretch { low, high, start: 0.0, end: ruler.length, occupied: extent, drawn: middle }]
   }
 
   // Positions are counted in grains, until each stretch is made.
-  room = spacing.room_after(cuts.size)
-  margin = scale.difference_of(spacing.distance(spacing.margin))
+  room = ruler.room_after(cuts.size)
+  margin = scale.difference_of(ruler.distance(ruler.margin))
   var stretches = List<Stretch>()
   var low = extent.low, occupied_low = extent.low, width = 0.0, start = 0, drawn_low = 0
   for at, cut in cuts {
     // The stretches so far are in order, and the next one begins after them.
     invariant stretches.size == at and are_apart(stretches)
-    invariant every laid in stretches { laid.high < low and laid.end <= spacing.distance(start) }
+    invariant every laid in stretches { laid.high < low and laid.end <= ruler.distance(start) }
     invariant if at == 0 {
       low == extent.low and start == 0
     } else {
@@ -129,76 +124,76 @@ pub fn lay_out(
     invariant extent.low <= low <= occupied_low <= extent.high
 
     // A marker follows each one.
-    invariant every i in 1..at { spacing.has_marker(stretches[i - 1].end, stretches[i].start) }
+    invariant every i in 1..at { ruler.has_marker(stretches[i - 1].end, stretches[i].start) }
     invariant if at > 0 {
-      spacing.has_marker(stretches[at - 1].end, spacing.distance(start))
+      ruler.has_marker(stretches[at - 1].end, ruler.distance(start))
     }
 
     // They've used their share of the room, and so the rest will fit.
     invariant identical(width, width_of_first(extent, cuts, at)) and 0.0 <= width <= F64.max_value()
-    invariant drawn_low == room_used(spacing, scale, width, room) + at * spacing.break_cost()
+    invariant drawn_low == room_used(ruler, scale, width, room) + at * ruler.break_cost()
     invariant 0 <= start <= drawn_low
-    invariant every laid in stretches { is_to_scale(laid, scale, spacing.length) }
+    invariant every laid in stretches { is_to_scale(laid, scale, ruler.length) }
     invariant low == occupied_low
-      or (low == occupied_low - margin and drawn_low == start + spacing.margin)
+      or (low == occupied_low - margin and drawn_low == start + ruler.margin)
 
     hidden = without_margins(cut, margin)
     occupied = Interval { low: occupied_low, high: cut.low }
     spec width_before = width
     width = add_widths(width, occupied.width())
     proof gaps.widths_only_grow(extent, cuts, at + 1, cuts.size + 1)
-    proof more_width_uses_more_room(spacing, scale, width_before, width, room)
-    drawn_high = room_used(spacing, scale, width, room) + at * spacing.break_cost()
-    end = drawn_high + spacing.margin
-    proof distances_keep_order(spacing, start, end)
-    proof leaves_a_marker(spacing, end)
+    proof more_width_uses_more_room(ruler, scale, width_before, width, room)
+    drawn_high = room_used(ruler, scale, width, room) + at * ruler.break_cost()
+    end = drawn_high + ruler.margin
+    proof distances_keep_order(ruler, start, end)
+    proof leaves_a_marker(ruler, end)
     place = Place { start, drawn_low, drawn_high, end }
-    stretch = Stretch.new(low, hidden.low, occupied, place, spacing)
-    proof is_laid_to_scale(stretch, place, spacing, scale, width_before, at, cuts.size)
+    stretch = Stretch.new(low, hidden.low, occupied, place, ruler)
+    proof is_laid_to_scale(stretch, place, ruler, scale, width_before, at, cuts.size)
     stretches.push(stretch)
 
     low = hidden.high
     occupied_low = cut.high
-    start = end + spacing.marker
-    drawn_low = start + spacing.margin
+    start = end + ruler.marker
+    drawn_low = start + ruler.margin
   }
 
   occupied = Interval { low: occupied_low, high: extent.high }
-  place = Place { start, drawn_low, drawn_high: spacing.total, end: spacing.total }
-  stretch = Stretch.new(low, extent.high, occupied, place, spacing)
-  proof is_laid_to_scale(stretch, place, spacing, scale, width, cuts.size, cuts.size)
+  place = Place { start, drawn_low, drawn_high: ruler.total, end: ruler.total }
+  stretch = Stretch.new(low, extent.high, occupied, place, ruler)
+  proof is_laid_to_scale(stretch, place, ruler, scale, width, cuts.size, cuts.size)
   stretches.push(stretch)
   stretches
 }
 
 // Returns how much of the room is used by the first so much of the kept width. Rounding these
 // totals, and not each stretch's length, keeps errors from adding up.
-fn room_used(spacing: Spacing, scale: Scale, width: F64, room: Grains) -> Grains {
+fn room_used(ruler: Ruler, scale: Scale, width: F64, room: Grains) -> Grains {
   claim result <= room
 
-  spacing.round(scale.distance_of(width), room)
+  ruler.round(scale.distance_of(width), room)
 }
 
 // Where a stretch and its data are, in grains from the low end of the axis.
 data Place { start: Int, drawn_low: Int, drawn_high: Int, end: Int }
   where 0 <= start <= drawn_low <= drawn_high <= end
 
-fn Stretch.new(low: F64, high: F64, occupied: Interval, place: Place, spacing: Spacing) -> Stretch {
+fn Stretch.new(low: F64, high: F64, occupied: Interval, place: Place, ruler: Ruler) -> Stretch {
   require F64.min_value() <= low <= occupied.low, occupied.high <= high <= F64.max_value()
 
   // Each of these positions is no lower than the one before, as Stretch requires.
-  proof distances_keep_order(spacing, place.start, place.drawn_low)
-  proof distances_keep_order(spacing, place.drawn_low, place.drawn_high)
-  proof distances_keep_order(spacing, place.drawn_high, place.end)
+  proof distances_keep_order(ruler, place.start, place.drawn_low)
+  proof distances_keep_order(ruler, place.drawn_low, place.drawn_high)
+  proof distances_keep_order(ruler, place.drawn_high, place.end)
   Stretch {
     low,
     high,
-    start: spacing.distance(place.start),
-    end: spacing.distance(place.end),
+    start: ruler.distance(place.start),
+    end: ruler.distance(place.end),
     occupied,
     drawn: Interval {
-      low: spacing.distance(place.drawn_low),
-      high: spacing.distance(place.drawn_high),
+      low: ruler.distance(place.drawn_low),
+      high: ruler.distance(place.drawn_high),
     },
   }
 }

@@ -30,25 +30,25 @@ pub proof fn gains_what_was_asked(
   marker: F64,
   margin: F64,
 ) {
-  spec spacing = budget.spacing
+  spec ruler = budget.ruler
   spec width = add_widths(kept, gap)
   spec cost = marker + 2.0 * margin
 
-  require spacing.is_ordinary(), 0.0 <= gap, 0.0 <= kept, 1e-21 <= width <= 1e40
+  require ruler.is_ordinary(), 0.0 <= gap, 0.0 <= kept, 1e-21 <= width <= 1e40
   require marker >= 0.0, margin >= 0.0, budget.min_gain >= 0.0
-  require spacing.stands_for(spacing.marker, marker), spacing.stands_for(spacing.margin, margin)
+  require ruler.stands_for(ruler.marker, marker), ruler.stands_for(ruler.margin, margin)
   require earlier < 1 << 48, budget.is_worth_cutting(gap, kept, earlier + 1)
 
-  claim gap / width * (spacing.length - F64(earlier) * cost) - cost
-    >= max(budget.min_gain, cost / 1000.0) - spacing.length * 1e-12
+  claim gap / width * (ruler.length - F64(earlier) * cost) - cost
+    >= max(budget.min_gain, cost / 1000.0) - ruler.length * 1e-12
 
-  spec length = spacing.length
-  spec paid = spacing.distance(spacing.break_cost())
-  spec room = spacing.distance(spacing.room_after(earlier))
-  prove spacing.break_cost() < spacing.total
-  costs_what_was_asked(spacing, marker, margin)
-  leaves_no_more_room(spacing, earlier, marker, margin)
-  is_no_less_than_a_grain(spacing, spacing.room_after(earlier))
+  spec length = ruler.length
+  spec paid = ruler.distance(ruler.break_cost())
+  spec room = ruler.distance(ruler.room_after(earlier))
+  prove ruler.break_cost() < ruler.total
+  costs_what_was_asked(ruler, marker, margin)
+  leaves_no_more_room(ruler, earlier, marker, margin)
+  is_no_less_than_a_grain(ruler, ruler.room_after(earlier))
   prove gap <= width
   prove Scale { width, room }.distance_of(gap) == gap * room / width
   takes_its_share(length, gap, width, room, paid, max(budget.min_gain, paid / 1000.0))
@@ -75,28 +75,18 @@ proof fn takes_its_share(length: F64, gap: F64, width: F64, room: F64, paid: F64
   prove gap / width * room - paid >= (gap * room / width - paid) - length * 5e-14
 }
 
-proof fn costs_what_was_asked(spacing: Spacing, marker: F64, margin: F64) {
-  require spacing.is_ordinary(), spacing.break_cost() < spacing.total, marker >= 0.0, margin >= 0.0
-  require spacing.stands_for(spacing.marker, marker), spacing.stands_for(spacing.margin, margin)
+proof fn costs_what_was_asked(ruler: Ruler, marker: F64, margin: F64) {
+  require ruler.is_ordinary(), ruler.break_cost() < ruler.total, marker >= 0.0, margin >= 0.0
+  require ruler.stands_for(ruler.marker, marker), ruler.stands_for(ruler.margin, margin)
 
-  claim 0.0 <= marker + 2.0 * margin <= 7.0 * spacing.length
-  claim spacing.distance(spacing.break_cost())
-    .is_near(marker + 2.0 * margin, spacing.length * 3e-14)
+  claim 0.0 <= marker + 2.0 * margin <= 7.0 * ruler.length
+  claim ruler.distance(ruler.break_cost()).is_near(marker + 2.0 * margin, ruler.length * 3e-14)
 
-  distances_add_up(spacing, spacing.marker, spacing.margin)
-  distances_add_up(spacing, spacing.marker + spacing.margin, spacing.margin)
-  spec (one, two) =
-    (spacing.distance(spacing.marker), spacing.distance(spacing.marker + spacing.margin))
-  spec three = spacing.distance(spacing.marker + spacing.margin + spacing.margin)
-  three_sizes_add_up(
-    spacing.length,
-    one,
-    two,
-    three,
-    spacing.distance(spacing.margin),
-    marker,
-    margin,
-  )
+  distances_add_up(ruler, ruler.marker, ruler.margin)
+  distances_add_up(ruler, ruler.marker + ruler.margin, ruler.margin)
+  spec (one, two) = (ruler.distance(ruler.marker), ruler.distance(ruler.marker + ruler.margin))
+  spec three = ruler.distance(ruler.marker + ruler.margin + ruler.margin)
+  three_sizes_add_up(ruler.length, one, two, three, ruler.distance(ruler.margin), marker, margin)
 }
 
 proof fn three_sizes_add_up(

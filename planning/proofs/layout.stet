@@ -33,19 +33,13 @@ pub proof fn maps_in_order(stretch: Stretch, a: F64, b: F64, scale: Scale) {
   follows_in_order(a, b, stretch.drawn, stretch.occupied, stretch.values(), scale.inverse())
 }
 
-proof fn more_width_uses_more_room(
-  spacing: Spacing,
-  scale: Scale,
-  less: F64,
-  more: F64,
-  room: Grains,
-) {
+proof fn more_width_uses_more_room(ruler: Ruler, scale: Scale, less: F64, more: F64, room: Grains) {
   require 0.0 <= less <= more
 
-  claim room_used(spacing, scale, less, room) <= room_used(spacing, scale, more, room)
+  claim room_used(ruler, scale, less, room) <= room_used(ruler, scale, more, room)
 
   keeps_order(scale, less, more)
-  rounding_keeps_order(spacing, scale.distance_of(less), scale.distance_of(more), room)
+  rounding_keeps_order(ruler, scale.distance_of(less), scale.distance_of(more), room)
 }
 
 pub proof fn have_the_kept_width(
@@ -93,106 +87,104 @@ pub spec fn is_to_scale(stretch: Stretch, scale: Scale, length: F64) -> Bool {
 proof fn is_laid_to_scale(
   stretch: Stretch,
   place: Place,
-  spacing: Spacing,
+  ruler: Ruler,
   scale: Scale,
   width: F64,
   at: Size,
   breaks: Size,
 ) {
-  require at <= breaks, spacing.fits(breaks), place.end <= spacing.total
-  require if is_ordinary_length(spacing.length) { spacing.is_ordinary() }
+  require at <= breaks, ruler.fits(breaks), place.end <= ruler.total
+  require if is_ordinary_length(ruler.length) { ruler.is_ordinary() }
 
-  spec room = spacing.room_after(breaks)
-  spec margin = scale.difference_of(spacing.distance(spacing.margin))
+  spec room = ruler.room_after(breaks)
+  spec margin = scale.difference_of(ruler.distance(ruler.margin))
   spec after = add_widths(width, stretch.occupied.width())
 
-  require identical(scale.room, spacing.distance(room)), 0.0 <= width, after <= scale.width
-  require identical(stretch.start, spacing.distance(place.start)),
-    identical(stretch.end, spacing.distance(place.end))
-  require identical(stretch.drawn.low, spacing.distance(place.drawn_low))
-  require identical(stretch.drawn.high, spacing.distance(place.drawn_high))
-  require place.drawn_low == room_used(spacing, scale, width, room) + at * spacing.break_cost()
+  require identical(scale.room, ruler.distance(room)), 0.0 <= width, after <= scale.width
+  require identical(stretch.start, ruler.distance(place.start)),
+    identical(stretch.end, ruler.distance(place.end))
+  require identical(stretch.drawn.low, ruler.distance(place.drawn_low))
+  require identical(stretch.drawn.high, ruler.distance(place.drawn_high))
+  require place.drawn_low == room_used(ruler, scale, width, room) + at * ruler.break_cost()
   require if at < breaks {
-    place.drawn_high == room_used(spacing, scale, after, room) + at * spacing.break_cost()
+    place.drawn_high == room_used(ruler, scale, after, room) + at * ruler.break_cost()
   } else {
-    place.drawn_high == spacing.total and identical(after, scale.width)
+    place.drawn_high == ruler.total and identical(after, scale.width)
   }
 
   require stretch.low == stretch.occupied.low
     or (stretch.low == stretch.occupied.low - margin
-      and place.drawn_low == place.start + spacing.margin)
+      and place.drawn_low == place.start + ruler.margin)
   require stretch.high == stretch.occupied.high
     or (stretch.high == stretch.occupied.high + margin
-      and place.end == place.drawn_high + spacing.margin)
+      and place.end == place.drawn_high + ruler.margin)
 
-  claim is_to_scale(stretch, scale, spacing.length)
+  claim is_to_scale(stretch, scale, ruler.length)
 
-  if is_ordinary_length(spacing.length)
+  if is_ordinary_length(ruler.length)
       and is_ordinary_width(scale.width)
       and size_of(stretch) <= 1e20 {
-    is_no_less_than_a_grain(spacing, room)
-    spec used_before = room_used(spacing, scale, width, room)
-    spec used_after = if at < breaks { room_used(spacing, scale, after, room) } else { room }
+    is_no_less_than_a_grain(ruler, room)
+    spec used_before = room_used(ruler, scale, width, room)
+    spec used_after = if at < breaks { room_used(ruler, scale, after, room) } else { room }
     prove 0.0 <= width <= after
-    uses_its_share(spacing, scale, width, room)
-    uses_its_share(spacing, scale, after, room)
+    uses_its_share(ruler, scale, width, room)
+    uses_its_share(ruler, scale, after, room)
     data_fills_its_place(
-      spacing,
+      ruler,
       scale,
       width,
       stretch.occupied.width(),
       used_before,
       used_after,
-      at * spacing.break_cost(),
+      at * ruler.break_cost(),
     )
-    if place.drawn_low == place.start + spacing.margin {
-      distances_add_up(spacing, place.start, spacing.margin)
+    if place.drawn_low == place.start + ruler.margin {
+      distances_add_up(ruler, place.start, ruler.margin)
     }
 
-    if place.end == place.drawn_high + spacing.margin {
-      distances_add_up(spacing, place.drawn_high, spacing.margin)
+    if place.end == place.drawn_high + ruler.margin {
+      distances_add_up(ruler, place.drawn_high, ruler.margin)
     }
 
-    margins_fit(stretch, spacing.length, scale, spacing.distance(spacing.margin))
+    margins_fit(stretch, ruler.length, scale, ruler.distance(ruler.margin))
   }
 }
 
 // Whether so many grains are the length of so much width.
-spec fn is_share_of(grains: Grains, width: F64, spacing: Spacing, scale: Scale) -> Bool {
+spec fn is_share_of(grains: Grains, width: F64, ruler: Ruler, scale: Scale) -> Bool {
   opaque
-  spacing.distance(grains).is_near(width * per_unit_of(scale), spacing.length * 1.5e-14)
+  ruler.distance(grains).is_near(width * per_unit_of(scale), ruler.length * 1.5e-14)
 }
 
-proof fn uses_its_share(spacing: Spacing, scale: Scale, width: F64, room: Grains) {
-  require spacing.is_ordinary(), are_ordinary(spacing.length, scale), 0.0 <= width <= scale.width
-  require room <= spacing.total, identical(scale.room, spacing.distance(room))
+proof fn uses_its_share(ruler: Ruler, scale: Scale, width: F64, room: Grains) {
+  require ruler.is_ordinary(), are_ordinary(ruler.length, scale), 0.0 <= width <= scale.width
+  require room <= ruler.total, identical(scale.room, ruler.distance(room))
 
-  claim is_share_of(room_used(spacing, scale, width, room), width, spacing, scale)
-  claim is_share_of(room, scale.width, spacing, scale)
+  claim is_share_of(room_used(ruler, scale, width, room), width, ruler, scale)
+  claim is_share_of(room, scale.width, ruler, scale)
 
   spec distance = scale.distance_of(width)
-  prove 0.0 <= distance <= scale.room + spacing.length * 5e-16
-  prove distance.is_near(width * per_unit_of(scale), spacing.length * 1e-15)
-  prove 0.0 <= distance <= 2.0 * spacing.length
-  prove 0.0 <= width * per_unit_of(scale) <= 2.0 * spacing.length
-  prove 0.0 <= spacing.distance(room_used(spacing, scale, width, room)) <= spacing.length
-  prove spacing.length * 8e-15 + spacing.length * 1e-15 + spacing.length * 3e-15
-    <= spacing.length * 1.5e-14
-  rounds_to_a_near_grain(spacing, distance, room)
-  prove spacing.distance(room_used(spacing, scale, width, room))
-    .is_near(distance, spacing.length * 8e-15)
+  prove 0.0 <= distance <= scale.room + ruler.length * 5e-16
+  prove distance.is_near(width * per_unit_of(scale), ruler.length * 1e-15)
+  prove 0.0 <= distance <= 2.0 * ruler.length
+  prove 0.0 <= width * per_unit_of(scale) <= 2.0 * ruler.length
+  prove 0.0 <= ruler.distance(room_used(ruler, scale, width, room)) <= ruler.length
+  prove ruler.length * 8e-15 + ruler.length * 1e-15 + ruler.length * 3e-15 <= ruler.length * 1.5e-14
+  rounds_to_a_near_grain(ruler, distance, room)
+  prove ruler.distance(room_used(ruler, scale, width, room)).is_near(distance, ruler.length * 8e-15)
   products.errors_add_up(
-    spacing.length,
-    spacing.distance(room_used(spacing, scale, width, room)),
+    ruler.length,
+    ruler.distance(room_used(ruler, scale, width, room)),
     distance,
     width * per_unit_of(scale),
-    spacing.length * 8e-15,
-    spacing.length * 1e-15,
+    ruler.length * 8e-15,
+    ruler.length * 1e-15,
   )
 }
 
 proof fn data_fills_its_place(
-  spacing: Spacing,
+  ruler: Ruler,
   scale: Scale,
   before: F64,
   width: F64,
@@ -200,19 +192,19 @@ proof fn data_fills_its_place(
   last: Grains,
   offset: Int,
 ) {
-  spec length = spacing.length
+  spec length = ruler.length
   spec per_unit = per_unit_of(scale)
   spec after = add_widths(before, width)
 
-  require spacing.is_ordinary(),
+  require ruler.is_ordinary(),
     are_ordinary(length, scale),
     0.0 <= before,
     0.0 <= width,
     after <= scale.width
-  require first <= last, 0 <= offset, last + offset <= spacing.total
-  require is_share_of(first, before, spacing, scale), is_share_of(last, after, spacing, scale)
+  require first <= last, 0 <= offset, last + offset <= ruler.total
+  require is_share_of(first, before, ruler, scale), is_share_of(last, after, ruler, scale)
 
-  claim (spacing.distance(last + offset) - spacing.distance(first + offset)).is_near(
+  claim (ruler.distance(last + offset) - ruler.distance(first + offset)).is_near(
     width * per_unit,
     length * 5e-14,
   )
@@ -221,20 +213,20 @@ proof fn data_fills_its_place(
   prove are_in_range(length, per_unit)
   prove after * per_unit <= 2.0 * length
   products.a_sum_splits(length, per_unit, before, width)
-  distances_add_up(spacing, first, last - first)
-  distances_add_up(spacing, first + offset, last - first)
+  distances_add_up(ruler, first, last - first)
+  distances_add_up(ruler, first + offset, last - first)
   prove before * per_unit <= after * per_unit
-  distances_keep_order(spacing, first, last)
-  distances_keep_order(spacing, first + offset, last + offset)
+  distances_keep_order(ruler, first, last)
+  distances_keep_order(ruler, first + offset, last + offset)
   products.shares_subtract(
     length,
-    spacing.distance(first),
-    spacing.distance(last),
+    ruler.distance(first),
+    ruler.distance(last),
     before * per_unit,
     after * per_unit,
     width * per_unit,
-    spacing.distance(last - first),
-    spacing.distance(last + offset) - spacing.distance(first + offset),
+    ruler.distance(last - first),
+    ruler.distance(last + offset) - ruler.distance(first + offset),
   )
 }
 
