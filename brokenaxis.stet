@@ -20,7 +20,7 @@ import ./planning/scale { Scale }
 import ./planning/ruler { Ruler, is_the_marker_asked_for }
 import ./ticking/leads { lead_of }
 import ./ticking/steps { Step }
-import ./ticking/turns { are_spaced, crowd, is_enough, take_turns }
+import ./ticking/thinning { are_spaced, crowd, is_enough, thin_out }
 
 // All of these but max_breaks are distances along the axis.
 pub data Options {

@@ -40,7 +40,7 @@ spec fn Axis.spaces_within_stretches(self, ticks: [Tick], spacing: F64) -> Bool 
     every i in 0..j {
       ticks[i].stretch != ticks[j].stretch
         or @has_single_point_in(ticks[j].stretch)
-        or turns.is_well_past(ticks[i].position, ticks[j].position, spacing)
+        or thinning.is_well_past(ticks[i].position, ticks[j].position, spacing)
     }
   }
 }
@@ -84,7 +84,7 @@ pub spec fn honor_pin(
   any tick in ticks {
     is_pinned(tick, pinned)
       and (tick.value == value
-        or (tick.value < value and turns.are_too_close(tick.position, position, spacing)))
+        or (tick.value < value and thinning.are_too_close(tick.position, position, spacing)))
   }
 }
 
@@ -110,7 +110,7 @@ proof fn values_order_the_positions(axis: Axis, ticks: [Tick]) {
   require every tick in ticks { axis.draws(tick) }
   require values_never_fall(ticks)
 
-  claim turns.go_upward(ticks)
+  claim thinning.go_upward(ticks)
 
   prove every j in 0..ticks.size {
     every i in 0..j { ticks[i].position <= ticks[j].position }
@@ -125,7 +125,7 @@ proof fn positions_order_the_values(axis: Axis, ticks: [Tick], spacing: F64) {
 
   claim values_rise(ticks)
 
-  turns.farther_is_still_enough(spacing)
+  thinning.farther_is_still_enough(spacing)
   prove every j in 0..ticks.size {
     every i in 0..j { ticks[i].value < ticks[j].value }
   } by {
@@ -142,12 +142,12 @@ proof fn neighbors_space_a_stretch(axis: Axis, ticks: [Tick], spacing: F64) {
   claim axis.spaces_within_stretches(ticks, spacing)
 
   values_order_the_positions(axis, ticks)
-  turns.farther_is_still_enough(spacing)
+  thinning.farther_is_still_enough(spacing)
 }
 
 proof fn pins_are_honored(axis: Axis, ticks: [Tick], pins: [Tick], pinned: [F64], spacing: F64) {
   require axis.are_the_pins(pins, pinned)
-  require every at, pin in pins { turns.holds_or_yields(pin, pins[..at], ticks, spacing) }
+  require every at, pin in pins { thinning.holds_or_yields(pin, pins[..at], ticks, spacing) }
 
   claim every value in pinned {
     if axis.position_of(value) is some(position) {
@@ -167,9 +167,9 @@ proof fn starts_low_or_with_a_pin(
   spacing: F64,
 ) {
   require 0.0 < spacing < F64.infinity(), are_spaced(ticks, spacing), axis.draws_in_order(ticks)
-  require axis.draws(lead), lead.stretch == 0, turns.holds_or_yields(lead, pins, ticks, spacing)
+  require axis.draws(lead), lead.stretch == 0, thinning.holds_or_yields(lead, pins, ticks, spacing)
 
-  claim ticks.size > 0 and (ticks[0].stretch == 0 or turns.is_among(ticks[0], pins))
+  claim ticks.size > 0 and (ticks[0].stretch == 0 or thinning.is_among(ticks[0], pins))
 
-  turns.farther_is_still_enough(spacing)
+  thinning.farther_is_still_enough(spacing)
 }

@@ -4,7 +4,7 @@ part of brokenaxis
 
 // A value, where it's drawn, the step that it's a multiple of, and the index of its stretch. The
 // step is 0 if it's pinned, or if it marks a single point, such as a lone outlier.
-pub type Tick = turns.Tick
+pub type Tick = thinning.Tick
 
 // What the values are: `:numbers`, or times since 1970 in UTC, in `:seconds` or `:milliseconds`.
 pub type Unit = steps.Unit
@@ -75,11 +75,11 @@ pub fn Axis.ticks(
 
   found = @candidates(spacing, unit, offset, pinned)
 
-  // Each list is in order of position, as take_turns requires.
+  // Each list is in order of position, as thin_out requires.
   proof values_order_the_positions(self, found.pins)
   proof values_order_the_positions(self, found.leads)
   proof values_order_the_positions(self, found.multiples)
-  ticks = take_turns(found.pins, found.leads, found.multiples, spacing)
+  ticks = thin_out(found.pins, found.leads, found.multiples, spacing)
 
   proof are_where_their_values_are(self, ticks)
   proof positions_order_the_values(self, ticks, spacing)
@@ -194,7 +194,7 @@ fn Axis.crowd_in_a_stretch(self, lower: Tick, higher: Tick, spacing: F64) -> Boo
   data = layout.data_of(@stretches[higher.stretch])
   lower.stretch == higher.stretch
     and not is_point(data.low, data.high)
-    and not turns.have_room(lower, higher, spacing)
+    and not thinning.have_room(lower, higher, spacing)
 }
 
 // A step may be far longer than the axis, where Scale.distance_of could overflow on the way.

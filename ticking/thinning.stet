@@ -1,6 +1,6 @@
 // Decides which ticks are kept, when some are too close together.
 
-part proofs/turns
+part proofs/thinning
 
 // The step is 0 for a tick that's pinned or marks a single point. The stretch is an index in
 // `axis.stretches`.
@@ -10,7 +10,7 @@ pub data Tick { value: F64, position: F64, step: F64, stretch: Size }
 pub fn is_enough(distance: F64, spacing: F64) -> Bool { (spacing - distance) * 1e6 < spacing }
 
 // Returns the ticks that are kept. All four lists go from lowest to highest.
-pub fn take_turns(pins: [Tick], leads: [Tick], multiples: [Tick], spacing: F64) -> List<Tick> {
+pub fn thin_out(pins: [Tick], leads: [Tick], multiples: [Tick], spacing: F64) -> List<Tick> {
   proved require 0.0 < spacing < F64.infinity()
   proved require go_upward(pins), go_upward(leads), go_upward(multiples)
 

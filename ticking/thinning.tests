@@ -3,8 +3,7 @@ fn ticks_at(positions: [F64]) -> List<Tick> {
 }
 
 fn kept_of(leads: [F64], multiples: [F64], spacing: F64, pins: [F64] = []) -> List<F64> {
-  take_turns(ticks_at(pins), ticks_at(leads), ticks_at(multiples), spacing)
-    .map(tick => tick.position)
+  thin_out(ticks_at(pins), ticks_at(leads), ticks_at(multiples), spacing).map(tick => tick.position)
 }
 
 test "the lowest lead goes first, then the highest, and then the others from low to high" {

@@ -1,6 +1,6 @@
 // The terms that the claims about ticks use, and why it's enough to measure a tick's neighbors.
 
-part of turns
+part of thinning
 
 // Whether one position is beyond another by the spacing, less under a millionth of it.
 pub spec fn is_well_past(earlier: F64, later: F64, spacing: F64) -> Bool {
