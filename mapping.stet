@@ -1,0 +1,40 @@
+// Maps values to positions, and back.
+
+part of brokenaxis
+
+// Returns where a value is drawn, or none if a break hides it or it's off the axis.
+pub fn Axis.position_of(self, value: F64) -> F64? {
+  claim (result is not none) == @shows_all(value, value)
+  claim if result is some(position) { @is_kept(position, position) }
+
+  stretch = try @stretches.get(@stretches_below(value))
+  if stretch.low <= value { layout.position_in(stretch, value, @shared) } else { none }
+}
+
+// Returns the value that's drawn at a position, or none if that's inside a marker or off the axis.
+pub fn Axis.value_at(self, position: F64) -> F64? {
+  claim (result is not none) == @is_kept(position, position)
+  claim if result is some(value) { @shows_all(value, value) }
+
+  stretch = try @stretches.get(@stretches.partition_point(stretch => stretch.end < position))
+  if stretch.start <= position { layout.value_in(stretch, position, @shared) } else { none }
+}
+
+// How many stretches end below a value. If the value is shown, that's the index of its stretch.
+fn Axis.stretches_below(self, value: F64) -> Size {
+  @stretches.partition_point(stretch => stretch.high < value)
+}
+
+// Whether the values from low to high are all on the axis, with no break among them.
+pub spec fn Axis.shows_all(self, low: F64, high: F64) -> Bool {
+  @low() <= low and high <= @high() and every at in 1..@stretches.size {
+    high <= @stretches[at - 1].high or @stretches[at].low <= low
+  }
+}
+
+// Whether the positions from start to end are all on the axis, with no marker among them.
+pub spec fn Axis.is_kept(self, start: F64, end: F64) -> Bool {
+  0.0 <= start and end <= @length and every at in 1..@stretches.size {
+    end <= @stretches[at - 1].end or @stretches[at].start <= start
+  }
+}
