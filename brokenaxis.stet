@@ -8,7 +8,8 @@ pub module
 
 must not panic
 
-part bars, input, laws, lines, mapping, plan, problems, rules, tick_rules, ticks
+part bars, input, laws, lines, mapping, plan, problems, rules, ticks
+part proofs/bars, proofs/lines, proofs/ticks
 
 import ./course { Course, Unrounded }
 import ./planning/choice { Budget }
