@@ -8,8 +8,8 @@ pub module
 
 must not panic
 
-part bars, input, laws, lines, mapping, plan, problems, rules, ticks
-part proofs/bars, proofs/lines, proofs/ticks
+part bars, input, laws, lines, mapping, plan, problems, ticks
+part proofs/axis, proofs/bars, proofs/input, proofs/laws, proofs/lines, proofs/plan, proofs/ticks
 
 import ./course { Course, Unrounded }
 import ./planning/choice { Budget }

@@ -44,17 +44,6 @@ fn survey_of(values: [F64], ranges: [Range], protected: [F64]) -> Survey fails P
   survey
 }
 
-proof fn have_finite_differences(numbers: [F64], extent: Interval) {
-  require extent.width().is_finite()
-  require every number in numbers { extent.low <= number <= extent.high }
-
-  claim every a in numbers {
-    every b in numbers {
-      if b <= a { 0.0 <= a - b <= a - extent.low <= extent.width() }
-    }
-  }
-}
-
 fn intervals_of(values: [F64], ranges: [Range], protected: [F64]) -> List<Interval> {
   proved require every value in values + protected { value.is_finite() }
   proved require every range in ranges { range.is_finite() }

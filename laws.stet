@@ -1,4 +1,4 @@
-// Laws that compare two calls. They're proved for every axis, and never run.
+// The promises that aren't claims on any one call. They're proved, and never run.
 
 part of brokenaxis
 
@@ -68,15 +68,6 @@ pub proof fn more_breaks_restore_no_gap(
   }
 }
 
-proof fn cuts_carry_over(axis: Axis, cuts: [Interval], other: Axis, others: [Interval]) {
-  require axis.cuts_just(cuts), other.cuts_just(others)
-  require every cut in cuts { others.has(cut) }
-
-  claim other.cuts_all_of(axis)
-
-  prove every cut in cuts { other.cuts(cut) }
-}
-
 // In every stretch, margins included, two values are as far apart as axis.scale() says. Rounding
 // can change that by a little of the axis's length, and a little of the values' own size.
 pub proof fn stretches_share_one_scale(axis: Axis, at: Size, a: F64, b: F64) {
@@ -105,26 +96,4 @@ pub proof fn lengths_add_up_exactly(axis: Axis) {
   claim exact_total(axis.stretches) == exactly(axis.length)
 
   total_is_the_span(axis.stretches)
-}
-
-proof fn total_is_the_span(stretches: [Stretch]) {
-  require stretches.size > 0
-
-  claim exact_total(stretches)
-    == exactly(stretches[stretches.size - 1].end) - exactly(stretches[0].start)
-}
-
-// Adds up the length of each stretch, and of the marker below it.
-pub spec fn exact_total(stretches: [Stretch]) -> Int {
-  last = stretches.last() else return 0
-  rest = stretches[..stretches.size - 1]
-  marker = if rest.last() is some(below) { exactly(last.start) - exactly(below.end) } else { 0 }
-  exact_total(rest) + marker + (exactly(last.end) - exactly(last.start))
-}
-
-// A position as a whole number of the smallest F64, which is 2^-1074.
-pub spec fn exactly(position: F64) -> Int {
-  exponent = Int(position.bits() >> 52) % 2048
-  fraction = Int(position.bits() % (1 << 52))
-  if exponent == 0 { fraction } else { ((1 << 52) + fraction) << (exponent - 1) }
 }

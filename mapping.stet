@@ -24,17 +24,3 @@ pub fn Axis.value_at(self, position: F64) -> F64? {
 fn Axis.stretches_below(self, value: F64) -> Size {
   @stretches.partition_point(stretch => stretch.high < value)
 }
-
-// Whether the values from low to high are all on the axis, with no break among them.
-pub spec fn Axis.shows_all(self, low: F64, high: F64) -> Bool {
-  @low() <= low and high <= @high() and every at in 1..@stretches.size {
-    high <= @stretches[at - 1].high or @stretches[at].low <= low
-  }
-}
-
-// Whether the positions from start to end are all on the axis, with no marker among them.
-pub spec fn Axis.is_kept(self, start: F64, end: F64) -> Bool {
-  0.0 <= start and end <= @length and every at in 1..@stretches.size {
-    end <= @stretches[at - 1].end or @stretches[at].start <= start
-  }
-}

@@ -6,8 +6,6 @@ pub spec fn nearest_in(stretch: Stretch, value: F64) -> F64 {
   min(max(value, stretch.low), stretch.high)
 }
 
-pub spec fn Axis.is_kept_between(self, a: F64, b: F64) -> Bool { @is_kept(min(a, b), max(a, b)) }
-
 // Whether the end of a piece is where its edge says, for a bar that goes on toward a value.
 pub spec fn Axis.is_true_end(self, end: BarEnd, toward: F64) -> Bool {
   match end.edge {
