@@ -1,6 +1,16 @@
-// The terms for which gaps an axis cuts, what they gain and how large their markers are.
+// The terms for which gaps an axis cuts, what they gain and how large their markers are, and the
+// lemmas that carry those from a Ruler's grains to the sizes that were asked for.
 
 part of brokenaxis
+
+// Whether the axis shows every run of values that has no gap in it.
+spec fn Axis.shows_the_data_of(self, survey: Survey) -> Bool {
+  every low: F64 {
+    every high: F64 {
+      if survey.leaves_whole(low, high) { @shows_all(low, high) }
+    }
+  }
+}
 
 pub spec fn Axis.has_markers_of(self, size: F64) -> Bool {
   every at in 1..@stretches.size {
@@ -47,6 +57,53 @@ internal spec fn Axis.each_break_gains(
     width = choice.width_at(survey, turns, turn)
     if turn < @stretches.size - 1 and 1e-21 <= width <= 1e40 {
       options.gain_of(gap.width(), turn, width) >= options.least_gain() - @tolerance()
+    }
+  }
+}
+
+// Each marker is about as long as its grains, and those are about what was asked for.
+proof fn markers_are_as_asked(axis: Axis, ruler: Ruler, marker: F64) {
+  require ruler.length == axis.length, ruler.fits(axis.stretches.size - 1), marker >= 0.0
+  require if is_ordinary_length(axis.length) {
+    ruler.is_ordinary() and ruler.stands_for(ruler.marker, marker)
+  }
+
+  require every at in 1..axis.stretches.size {
+    ruler.has_marker(axis.stretches[at - 1].end, axis.stretches[at].start)
+  }
+
+  claim if is_ordinary_length(axis.length) { axis.has_markers_of(marker) }
+
+  if is_ordinary_length(axis.length) {
+    prove every at in 1..axis.stretches.size {
+      (axis.stretches[at].start - axis.stretches[at - 1].end).is_near(marker, axis.length * 1e-12)
+    } by {
+      is_the_marker_asked_for(ruler, axis.stretches[at - 1].end, axis.stretches[at].start, marker)
+    }
+  }
+}
+
+// A gap that's worth its cut in grains gains enough by the options themselves.
+proof fn gains_are_as_asked(axis: Axis, survey: Survey, options: Options, budget: Budget) {
+  spec turns = survey.turns()
+  spec breaks = axis.stretches.size - 1
+
+  require options.make_sense(), identical(budget, options.budget()), axis.length == options.length
+  require every turn in 0..breaks { budget.is_met_at(survey, turns, turn) }
+
+  claim if is_ordinary_length(axis.length) { axis.each_break_gains(survey, turns, options) }
+
+  prove every turn, gap in turns {
+    width = choice.width_at(survey, turns, turn)
+    if is_ordinary_length(axis.length) and turn < breaks and 1e-21 <= width <= 1e40 {
+      options.gain_of(gap.width(), turn, width) >= options.least_gain() - axis.tolerance()
+    }
+  } by {
+    if is_ordinary_length(axis.length)
+        and turn < breaks
+        and 1e-21 <= choice.width_at(survey, turns, turn) <= 1e40 {
+      spec kept = choice.width_after(survey, turns, turn + 1)
+      choice.gains_what_was_asked(budget, gap.width(), kept, turn, options.marker, options.margin)
     }
   }
 }
