@@ -75,7 +75,7 @@ pub fn Axis.split_bar(self, from: F64, to: F64) -> List<BarPiece> fails Problem 
 
   if not (from.is_finite() and to.is_finite()) { fail :bad_end }
 
-  first = @stretches.partition_point(stretch => stretch.high < min(from, to))
+  first = stretches_below(@stretches, min(from, to))
   past_last = @stretches.partition_point(stretch => stretch.low <= max(from, to))
   var pieces = List<BarPiece>()
   for at in first..past_last {

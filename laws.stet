@@ -9,7 +9,7 @@ pub proof fn larger_values_are_never_drawn_earlier(axis: Axis, smaller: F64, lar
     first <= second
   }
 
-  at = axis.stretches.partition_point(stretch => stretch.high < smaller)
+  at = stretches_below(axis.stretches, smaller)
   if axis.stretches.get(at) is some(stretch) {
     layout.maps_in_order(stretch, smaller, larger, axis.shared)
   }
@@ -86,8 +86,8 @@ pub proof fn stretches_share_one_scale(axis: Axis, at: Size, a: F64, b: F64) {
       axis.tolerance() + size * axis.scale() * 1e-13,
     )
 
-  prove axis.stretches.partition_point(other => other.high < a) == at
-  prove axis.stretches.partition_point(other => other.high < b) == at
+  prove stretches_below(axis.stretches, a) == at
+  prove stretches_below(axis.stretches, b) == at
   layout.maps_to_scale(stretch, a, b, axis.shared, axis.length)
 }
 

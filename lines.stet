@@ -134,7 +134,7 @@ fn Axis.has_in_one_stretch(self, a: F64, b: F64) -> Bool {
 
   claim result == @shows_all(min(a, b), max(a, b))
 
-  @stretches.get(@stretches_below(max(a, b))) is some(stretch) and stretch.low <= min(a, b)
+  @stretch_showing(min(a, b), max(a, b)) is not none
 }
 
 // A line, and the axes that it's drawn on.
@@ -151,7 +151,7 @@ fn Axis.unrounded(self, end: BarEnd) -> Unrounded {
 
   // The last stretch isn't searched, so it's the answer if no other is.
   others = @stretches[..@stretches.size - 1]
-  stretch = @stretches[others.partition_point(other => other.high < end.value)]
+  stretch = @stretches[stretches_below(others, end.value)]
   Unrounded { value: end.value, error: layout.error_at(stretch, end.position, @shared) }
 }
 

@@ -7,8 +7,8 @@ pub fn Axis.position_of(self, value: F64) -> F64? {
   claim (result is not none) == @shows_all(value, value)
   claim if result is some(position) { @is_kept(position, position) }
 
-  stretch = try @stretches.get(@stretches_below(value))
-  if stretch.low <= value { layout.position_in(stretch, value, @shared) } else { none }
+  at = try @stretch_showing(value, value)
+  layout.position_in(@stretches[at], value, @shared)
 }
 
 // Returns the value that's drawn at a position, or none if that's inside a marker or off the axis.
@@ -20,7 +20,16 @@ pub fn Axis.value_at(self, position: F64) -> F64? {
   if stretch.start <= position { layout.value_in(stretch, position, @shared) } else { none }
 }
 
+// Returns the index of the stretch that has all the values from low to high, if there's one.
+fn Axis.stretch_showing(self, low: F64, high: F64) -> Size? {
+  claim if low <= high { (result is not none) == @shows_all(low, high) }
+
+  at = stretches_below(@stretches, high)
+  stretch = try @stretches.get(at)
+  if stretch.low <= low { at } else { none }
+}
+
 // How many stretches end below a value. If the value is shown, that's the index of its stretch.
-fn Axis.stretches_below(self, value: F64) -> Size {
-  @stretches.partition_point(stretch => stretch.high < value)
+fn stretches_below(stretches: [Stretch], value: F64) -> Size {
+  stretches.partition_point(stretch => stretch.high < value)
 }

@@ -141,13 +141,11 @@ fn Axis.pin_at(self, value: F64) -> Tick? {
   claim result?.position == @position_of(value)
   claim if result is some(tick) { @draws(tick) and tick.value == value and tick.step == 0.0 }
 
-  at = @stretches_below(value)
-  stretch = try @stretches.get(at)
-  if not (stretch.low <= value) { return none }
+  at = try @stretch_showing(value, value)
 
   // Adding 0 turns -0 into 0, which is drawn at the same position.
-  proof layout.maps_in_order(stretch, value, value + 0.0, @shared)
-  proof layout.maps_in_order(stretch, value + 0.0, value, @shared)
+  proof layout.maps_in_order(@stretches[at], value, value + 0.0, @shared)
+  proof layout.maps_in_order(@stretches[at], value + 0.0, value, @shared)
   @tick_at(value + 0.0, 0.0, at)
 }
 
