@@ -124,8 +124,14 @@ internal fn Axis.candidates(
   if @is_flat() { return Candidates { pins, leads: @leads([]), multiples: [] } }
 
   all_steps = steps.all_of(unit, clock)
-  (main, multiples) = @main_step(all_steps, spacing)
-  Candidates { pins, leads: @leads(all_steps[..=main]), multiples }
+  (main, multiples) = @main_step(all_steps, spacing) else fail :step_too_large
+
+  // The first step stands for all those under 1e-300. If it's passed over, they would be too:
+  // they're shorter still, and have multiples at any two floats in a row where its own crowd each
+  // other.
+  if main == 0 { fail :step_too_small }
+
+  Candidates { pins, leads: @leads(all_steps[1..=main]), multiples }
 }
 
 // Returns a tick for each pinned value that the axis shows, from lowest to highest.
@@ -149,40 +155,36 @@ fn Axis.pin_at(self, value: F64) -> Tick? {
   @tick_at(value + 0.0, 0.0, at)
 }
 
-// Returns the index of the smallest step that leaves room for its multiples, and those multiples.
-fn Axis.main_step(self, all_steps: [Step], spacing: F64) -> (Size, List<Tick>) fails Problem {
+// Finds the smallest step that's long enough, and whose multiples don't crowd each other once
+// they're rounded. Returns its index and those multiples.
+fn Axis.main_step(self, all_steps: [Step], spacing: F64) -> (Size, List<Tick>)? {
   proved require 0.0 < spacing < F64.infinity()
 
-  // The steps below this one needn't be tried. If they're long enough, its multiples can only crowd
-  // each other where they're floats in a row, and then theirs do too.
-  if @spaced_multiples(steps.too_small, spacing) is not none { fail :step_too_small }
-
-  first = all_steps.partition_point(step => not is_enough(@length_of(step.size), spacing))
-  for at in first..all_steps.size {
-    multiples = @spaced_multiples(all_steps[at], spacing) else continue
-    return (at, multiples)
+  claim if result is some((main, ticks)) {
+    main < all_steps.size and @draws_in_order(ticks) and @spaces_within_stretches(ticks, spacing)
   }
 
-  fail :step_too_large
+  first_long_enough =
+    all_steps.partition_point(step => not is_enough(@length_of(step.size), spacing))
+  for at in first_long_enough..all_steps.size {
+    multiples = @multiples_of(all_steps[at])
+    if not @crowd_each_other(multiples, spacing) { return (at, multiples) }
+  }
+
+  none
 }
 
-// Returns none if the step is too short, or if rounding makes its multiples crowd each other.
-fn Axis.spaced_multiples(self, step: Step, spacing: F64) -> List<Tick>? {
-  proved require 0.0 < spacing < F64.infinity()
+fn Axis.crowd_each_other(self, multiples: [Tick], spacing: F64) -> Bool {
+  proved require 0.0 < spacing < F64.infinity(), @draws_in_order(multiples)
 
-  claim if result is some(ticks) {
-    @draws_in_order(ticks) and @spaces_within_stretches(ticks, spacing)
-  }
+  claim result or @spaces_within_stretches(multiples, spacing)
 
-  if not is_enough(@length_of(step.size), spacing) { return none }
-
-  multiples = @multiples_of(step)
   for at in 1..multiples.size {
-    if @crowd_in_a_stretch(multiples[at - 1], multiples[at], spacing) { return none }
+    if @crowd_in_a_stretch(multiples[at - 1], multiples[at], spacing) { return true }
   }
 
   proof neighbors_space_a_stretch(self, multiples, spacing)
-  multiples
+  false
 }
 
 // Whether two ticks are too close together, in one stretch whose data isn't a single point.

@@ -1,7 +1,7 @@
 import ./steps { Offset, Unit, all_of }
 
 fn lead(low: F64, high: F64, main: F64, unit: Unit = :numbers, offset: Offset = 0) -> (F64, F64)? {
-  usable = all_of(unit, offset).filter(step => step.size <= main)
+  usable = all_of(unit, offset).filter(step => 1e-300 <= step.size <= main)
   lead_of(Interval { low, high }, usable).map(found => (found.value, found.step))
 }
 

@@ -8,9 +8,6 @@ pub type Unit = numbers | seconds | milliseconds
 // How many seconds a clock is ahead of UTC.
 pub type Offset = Int where -86_400 < it < 86_400
 
-// The largest step of any unit that's too small to use. Those in use are from 1e-300 to 1e300.
-pub const too_small = Step.new(5, -301, 0)
-
 type Digits = Int where 1 <= it <= 43_200
 type Exponent = Int where -301 <= it <= 300
 type Origin = Int where -86_400_000 < it < 86_400_000
@@ -36,10 +33,12 @@ const clock_steps: List<Digits> = [
   1, 2, 5, 10, 15, 30, 60, 120, 300, 600, 900, 1800, 3600, 7200, 10_800, 21_600, 43_200,
 ]
 
-// Returns a unit's steps, from smallest to largest.
+// Returns a unit's steps, from smallest to largest. Ticks can use those from 1e-300 to 1e300. The
+// list begins one step earlier, at 5e-301, so that a search can find out that they're all too
+// large.
 pub fn all_of(unit: Unit, offset: Offset) -> List<Step> {
   match unit {
-    :numbers => decades(1, -300, 300, 0)
+    :numbers => decades(1, -301, 300, 0)
     :seconds => times(0, -offset)
     :milliseconds => times(3, -offset * 1000)
   }
@@ -49,7 +48,7 @@ pub fn all_of(unit: Unit, offset: Offset) -> List<Step> {
 fn times(second: Exponent, origin: Origin) -> List<Step> {
   require 0 <= second <= 3
 
-  decades(1, -300, second - 1, origin)
+  decades(1, -301, second - 1, origin)
     + clock_steps.map(seconds => Step.new(seconds, second, origin))
     + decades(864, second + 2, 300, origin)
 }
@@ -62,7 +61,7 @@ fn decades(digits: Digits, first: Exponent, last: Exponent, origin: Origin) -> L
   for exponent in first..=last {
     for factor in [1, 2, 5] {
       step = Step.new(factor * digits, exponent, origin)
-      if step.size <= 1e300 { steps.push(step) }
+      if 5e-301 <= step.size <= 1e300 { steps.push(step) }
     }
   }
 

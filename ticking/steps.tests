@@ -22,10 +22,10 @@ test "times have a clock's steps, between fractions of a second and round number
   expect sizes_between(:milliseconds, 200.0, 8.64e9) == expected.map(size => size * 1000.0)
 }
 
-test "the steps go up from 1e-300, and stop by 1e300" {
+test "the steps go up from the one below 1e-300, and stop by 1e300" {
   unit = each(Unit.all)
   sizes = all_of(unit, 0).map(step => step.size)
-  expect sizes.is_sorted() and sizes[0] == 1e-300
+  expect sizes.is_sorted() and sizes[..2] == [5e-301, 1e-300]
   expect sizes.last() == if unit is :numbers { 1e300 } else { 8.64e299 }
 }
 
@@ -77,9 +77,10 @@ test "rounding finds the next multiple, however many steps it is from the origin
   steps = all_of(unit, offset)
   for step in [
     steps[0],
-    steps[900 + rank],
-    steps[960 + rank],
-    steps[1500 + rank],
+    steps[1],
+    steps[901 + rank],
+    steps[961 + rank],
+    steps[1501 + rank],
     steps[steps.size - 1],
   ] {
     for doublings in [0, 20, 47, 50, 52, 53, 54, 55, 56] {

@@ -32,7 +32,7 @@ pub fn thin_out(pins: [Tick], leads: [Tick], multiples: [Tick], spacing: F64) ->
   fill_in(fill_in(ends, leads, spacing), multiples, spacing)
 }
 
-// Gives each candidate a turn among the ticks that are already kept. One that has had its turn
+// Adds each candidate that has room among the ticks that are already kept. One that has been tried
 // before can only lose again, or be too close to itself.
 fn fill_in(kept: [Tick], candidates: [Tick], spacing: F64) -> List<Tick> {
   proved require 0.0 < spacing < F64.infinity(), go_upward(kept), go_upward(candidates)
