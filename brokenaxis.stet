@@ -8,7 +8,7 @@ pub module
 
 must not panic
 
-part bars, input, laws, lines, mapping, plan, problems, ticks
+part bars, flat, input, laws, lines, mapping, plan, problems, ticks
 part proofs/axis, proofs/bars, proofs/input, proofs/laws, proofs/lines, proofs/plan, proofs/ticks
 
 import ./course { Course, Unrounded }
@@ -19,7 +19,7 @@ import ./planning/points { is_point }
 import ./planning/proofs/products { is_ordinary_length }
 import ./planning/ruler { Ruler, is_the_marker_asked_for }
 import ./planning/scale { Scale }
-import ./ticking/leads { lead_of }
+import ./ticking/leads { lead_of, lead_of_point }
 import ./ticking/steps { Step }
 import ./ticking/thinning { are_spaced, crowd, is_enough, thin_out }
 
@@ -46,8 +46,10 @@ pub data Break { low: F64, high: F64, start: F64, end: F64 }
 
 pub type Axis { pub readonly length: F64, pub readonly stretches: List<Stretch>, shared: Scale }
   claim layout.fill_axis(@stretches, @length)
-  // These are what the laws on the scale and on a single point in laws.stet rest on.
-  claim if is_point(@stretches[0].low, @stretches[@stretches.size - 1].high) {
+  // flat.stet describes a flat axis. The laws on the scale and on a single point rest on these.
+  claim @shared.is_flat()
+    == is_single_point(@stretches[0].low, @stretches[@stretches.size - 1].high)
+  claim if @shared.is_flat() {
     layout.are_centered(@stretches, @length)
       and identical(@shared.width, 0.0)
       and @shared.room > 0.0
@@ -102,7 +104,9 @@ pub fn Axis.new(
 
   // This is what `more_breaks_restore_no_gap` in laws.stet rests on.
   claim if succeeds and survey_of(values, ranges, protected) returns survey {
-    if choice.choose(survey, options.budget()) returns chosen { result.cuts_just(chosen) }
+    if choice.choose(survey, options.budget()) returns chosen {
+      result.cuts_just(unless_flat(survey, chosen))
+    }
   }
 
   // Each marker has the size that was asked for. At any size, it's only rounded up, and by no more
@@ -132,11 +136,7 @@ pub fn Axis.low(self) -> F64 { @stretches[0].low }
 // The highest value on the axis.
 pub fn Axis.high(self) -> F64 { @stretches[@stretches.size - 1].high }
 
-// Whether all of the data is one single point, and so is drawn in the middle.
-fn Axis.is_flat(self) -> Bool { is_point(@low(), @high()) }
-
-// The length that a difference of 1 has in every stretch. It's infinite if all of the data is one
-// single point.
+// The length that a difference of 1 has in every stretch. It's infinite if the axis is flat.
 pub fn Axis.scale(self) -> F64 { @shared.room / @shared.width }
 
 // Returns the breaks from lowest to highest. Each fills the space between two stretches.

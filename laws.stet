@@ -63,8 +63,10 @@ pub proof fn more_breaks_restore_no_gap(
     choice.more_breaks_only_add_cuts(survey, options.budget(), more.budget())
 
     // The breaks are just the cuts that were chosen, so the same holds of them.
-    cuts_carry_over(before, few, after, many)
-    if few.size < options.max_breaks { cuts_carry_over(after, many, before, few) }
+    if not is_single_point(survey.extent.low, survey.extent.high) {
+      cuts_carry_over(before, few, after, many)
+      if few.size < options.max_breaks { cuts_carry_over(after, many, before, few) }
+    }
   }
 }
 

@@ -14,20 +14,24 @@ fn plan(survey: Survey, options: Options) -> Axis {
       and result.each_break_gains(survey, survey.turns(), options)
   }
 
-  claim if choice.choose(survey, options.budget()) returns chosen { result.cuts_just(chosen) }
+  claim if choice.choose(survey, options.budget()) returns chosen {
+    result.cuts_just(unless_flat(survey, chosen))
+  }
+
+  if is_point(survey.extent.low, survey.extent.high) {
+    return Axis.flat(survey.extent, options.length)
+  }
 
   budget = options.budget()
   ruler = budget.ruler
   cuts = choice.choose(survey, budget)
-
-  // A single point's width is only rounding, so it counts as none.
-  is_flat = is_point(survey.extent.low, survey.extent.high)
   shared = Scale {
-    width: if is_flat { 0.0 } else { choice.kept_width(survey.extent, cuts) },
+    width: choice.kept_width(survey.extent, cuts),
     room: ruler.distance(ruler.room_after(cuts.size)),
   }
 
   stretches = layout.lay_out(survey.extent, cuts, shared, ruler)
+  proof choice.keeps_some_width(survey, cuts)
   proof layout.have_the_kept_width(stretches, survey.extent, cuts, stretches.size)
   axis = Axis { length: options.length, stretches, shared }
 

@@ -120,8 +120,11 @@ internal fn Axis.candidates(
 
   pins = @pins(pinned)
 
-  // A single point has no scale to measure a step by.
-  if @is_flat() { return Candidates { pins, leads: @leads([]), multiples: [] } }
+  // A flat axis has no scale to measure a step by.
+  if @is_flat() {
+    lead = lead_of_point(layout.data_of(@stretches[0]))
+    return Candidates { pins, leads: [@tick_at(lead.value, lead.step, 0)], multiples: [] }
+  }
 
   all_steps = steps.all_of(unit, clock)
   (main, multiples) = @main_step(all_steps, spacing) else fail :step_too_large
@@ -206,7 +209,7 @@ fn Axis.length_of(self, step: F64) -> F64 {
 // The steps go up to the main one.
 fn Axis.leads(self, usable: [Step]) -> List<Tick> fails Problem {
   claim if succeeds { @has_one_in_each_stretch(result) and @draws_in_order(result) }
-  claim if fails problem { problem is :step_too_small and not @is_flat() }
+  claim if fails problem { problem is :step_too_small }
 
   var ticks = List<Tick>()
   for at, stretch in @stretches {

@@ -3,7 +3,6 @@
 part proofs/layout
 
 import ./gaps { Interval, add_widths, are_in_order, kept_high, kept_low, width_of_first }
-import ./points { is_point }
 import ./proofs/products { are_in_range, is_ordinary_length, slack_of }
 import ./scale { Scale, keeps_order }
 import ./ruler {
@@ -70,16 +69,20 @@ pub spec fn data_width(stretches: [Stretch], count: Int) -> F64 {
   min(data_width(stretches, count - 1) + (last.occupied.high - last.occupied.low), F64.max_value())
 }
 
+// Returns the one stretch of a flat axis, which has no scale to fill its length with.
+pub fn centered(point: Interval, length: F64) -> Stretch {
+  proved require 0.0 < length <= F64.max_value()
+
+  middle = Interval { low: length / 2.0, high: length / 2.0 }
+  Interval { low, high } = point
+  Stretch { low, high, start: 0.0, end: length, occupied: point, drawn: middle }
+}
+
 // Returns one stretch more than there are cuts.
 pub fn lay_out(extent: Interval, cuts: [Interval], scale: Scale, ruler: Ruler) -> List<Stretch> {
   proved require are_in_order(cuts, extent)
   proved require ruler.fits(cuts.size)
-  proved require if is_point(extent.low, extent.high) {
-    cuts.size == 0 and scale.width == 0.0
-  } else {
-    identical(scale.width, width_of_first(extent, cuts, cuts.size + 1))
-  }
-
+  proved require identical(scale.width, width_of_first(extent, cuts, cuts.size + 1))
   proved require identical(scale.room, ruler.distance(ruler.room_after(cuts.size)))
   proved require if is_ordinary_length(ruler.length) { ruler.is_ordinary() }
 
@@ -92,14 +95,6 @@ pub fn lay_out(extent: Interval, cuts: [Interval], scale: Scale, ruler: Ruler) -
   claim every at in 1..result.size { ruler.has_marker(result[at - 1].end, result[at].start) }
   claim every stretch in result { is_to_scale(stretch, scale, ruler.length) }
   claim lie_between(result, extent, cuts)
-  claim if is_point(extent.low, extent.high) { are_centered(result, ruler.length) }
-
-  // A single point has no scale to fill the axis with, so it goes in the middle.
-  if is_point(extent.low, extent.high) {
-    middle = Interval { low: ruler.length / 2.0, high: ruler.length / 2.0 }
-    Interval { low, high } = extent
-    return [Stretch { low, high, start: 0.0, end: ruler.length, occupied: extent, drawn: middle }]
-  }
 
   // Positions are counted in grains, until each stretch is made.
   room = ruler.room_after(cuts.size)
@@ -229,8 +224,8 @@ pub fn position_in(stretch: Stretch, value: F64, scale: Scale) -> F64 {
 pub fn value_in(stretch: Stretch, position: F64, scale: Scale) -> F64 {
   claim stretch.low <= result <= stretch.high
 
-  // If all of an axis's data is one single point, its lowest value stands for it.
-  if scale.width == 0.0 { return stretch.low }
+  // A single point's lowest value stands for all of it.
+  if scale.is_flat() { return stretch.low }
 
   follow(position, stretch.drawn, stretch.occupied, stretch.values(), scale.inverse())
 }

@@ -5,6 +5,15 @@
 pub data Scale { width: F64, room: F64 }
   where 0.0 <= width <= F64.max_value(), 0.0 <= room <= F64.max_value()
 
+// The scale of a flat axis, which has no width to draw. See flat.stet.
+pub fn Scale.flat(length: F64) -> Scale {
+  require 0.0 <= length <= F64.max_value()
+
+  Scale { width: 0.0, room: length }
+}
+
+pub fn Scale.is_flat(self) -> Bool { @width == 0.0 }
+
 pub fn Scale.distance_of(self, difference: F64) -> F64 { rescale(difference, @width, @room) }
 
 pub fn Scale.difference_of(self, distance: F64) -> F64 { rescale(distance, @room, @width) }
@@ -13,7 +22,7 @@ pub fn Scale.inverse(self) -> Scale { Scale { width: @room, room: @width } }
 
 // Returns what is to new_whole as part is to whole.
 fn rescale(part: F64, whole: F64, new_whole: F64) -> F64 {
-  // An axis that's one single point has a width of 0, which mustn't lead to a NaN.
+  // A flat scale's width of 0 mustn't lead to a NaN.
   if part == 0.0 or new_whole == 0.0 { return 0.0 }
   if whole == 0.0 { return F64.infinity() }
 

@@ -32,6 +32,11 @@ internal spec fn Axis.cuts_just(self, chosen: [Interval]) -> Bool {
   }
 }
 
+// The gaps that are cut: those that are chosen, or none on a flat axis, where no choice is made.
+internal spec fn unless_flat(survey: Survey, chosen: [Interval]) -> [Interval] {
+  if is_single_point(survey.extent.low, survey.extent.high) { [] } else { chosen }
+}
+
 // Whether the breaks are in the gaps whose turns come first.
 internal spec fn Axis.cuts_the_first(self, turns: [Interval]) -> Bool {
   breaks = @stretches.size - 1

@@ -13,11 +13,13 @@ pub fn lead_of(data: Interval, steps: [Step]) -> Lead? {
   claim if result is some(lead) { data.low <= lead.value <= data.high }
   claim if is_point(data.low, data.high) { result is not none }
 
-  // Adding 0 turns -0 into 0.
-  if is_point(data.low, data.high) { return Lead { value: data.low + 0.0, step: 0.0 } }
+  if is_point(data.low, data.high) { return lead_of_point(data) }
 
   lead_by(try steps.last(), data) else lead_by(try largest_that_hits(data, steps), data)
 }
+
+// A single point leads with its lowest value, and needs no step. Adding 0 turns -0 into 0.
+pub fn lead_of_point(point: Interval) -> Lead { Lead { value: point.low + 0.0, step: 0.0 } }
 
 // Returns the largest step that has a multiple in the data. There may be hundreds to choose from.
 //

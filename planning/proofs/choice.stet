@@ -1,5 +1,5 @@
-// Why allowing more breaks only adds cuts, and why a gap that's worth its cut, in grains, gains
-// enough by the sizes that were asked for.
+// Why allowing more breaks only adds cuts, why some width is always kept, and why a gap that's
+// worth its cut, in grains, gains enough by the sizes that were asked for.
 
 part of choice
 
@@ -18,6 +18,32 @@ pub proof fn more_breaks_only_add_cuts(survey: Survey, fewer: Budget, more: Budg
   spec turns = survey.turns()
   prove every turn: Size {
     fewer.is_met_at(survey, turns, turn) == more.is_met_at(survey, turns, turn)
+  }
+}
+
+pub proof fn keeps_some_width(survey: Survey, cuts: [Interval]) {
+  spec turns = survey.turns()
+  spec most = points.most_breaks(survey, turns)
+  spec width = width_of_first(survey.extent, cuts, cuts.size + 1)
+
+  require are_in_order(survey.gaps, survey.extent), survey.extent.low < survey.extent.high
+  require are_in_order(cuts, survey.extent), cuts.size <= most
+  require is_permutation(cuts, turns[..cuts.size])
+
+  claim width > 0.0
+
+  if most == 0 {
+    points.leave_some_width(survey.extent, cuts, survey.extent, 1)
+  } else {
+    spec last = turns[most - 1]
+    prove every cut in cuts { survey.gaps.has(cut) and not last.goes_before(cut) }
+    prove every kept: Interval {
+      if points.is_spared(kept, survey, last) { width > 0.0 }
+    } by {
+      if points.is_spared(kept, survey, last) {
+        points.leave_some_width(survey.extent, cuts, kept, cuts.size + 1)
+      }
+    }
   }
 }
 
