@@ -21,7 +21,8 @@ pub fn Axis.value_at(self, position: F64) -> F64? {
 }
 
 // Returns the index of the stretch that has all the values from low to high, if there's one.
-fn Axis.stretch_showing(self, low: F64, high: F64) -> Size? {
+// The proof of `Axis.pins` needs it to be inline.
+inline fn Axis.stretch_showing(self, low: F64, high: F64) -> Size? {
   claim if low <= high { (result is not none) == @shows_all(low, high) }
 
   at = stretches_below(@stretches, high)
@@ -31,5 +32,10 @@ fn Axis.stretch_showing(self, low: F64, high: F64) -> Size? {
 
 // How many stretches end below a value. If the value is shown, that's the index of its stretch.
 fn stretches_below(stretches: [Stretch], value: F64) -> Size {
+  claim result <= stretches.size
+  claim if layout.are_apart(stretches) {
+    every at, stretch in stretches { (at < result) == (stretch.high < value) }
+  }
+
   stretches.partition_point(stretch => stretch.high < value)
 }
