@@ -101,6 +101,12 @@ test "a flat axis is never past the 1e400 limit on lines" {
     == [piece((0.0, 500.0, :clipped), (400.0, 500.0, :clipped))]
 }
 
+test "so no line is refused for its length when both axes are flat" {
+  flat = Axis.new([1e-300], usual)
+  expect split_line(flat, flat, point(0.0, 0.0), point(1e300, 1e300))
+    == [piece((0.0, 0.0, :clipped), (400.0, 400.0, :clipped))]
+}
+
 // At any normal size, this many floats in a row are within 1e-13 of it.
 type Spread = Int where 0 <= it <= 450
 type Significand = Int where 1 <= it <= 99
