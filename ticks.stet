@@ -129,9 +129,7 @@ internal fn Axis.candidates(
   all_steps = steps.all_of(unit, clock)
   (main, multiples) = @main_step(all_steps, spacing) else fail :step_too_large
 
-  // The first step stands for all those under 1e-300. If it's passed over, they would be too:
-  // they're shorter still, and have multiples at any two floats in a row where its own crowd each
-  // other.
+  // The first step is under 1e-300, so neither the multiples nor a lead may use it.
   if main == 0 { fail :step_too_small }
 
   Candidates { pins, leads: @leads(all_steps[1..=main]), multiples }

@@ -33,39 +33,48 @@ const clock_steps: List<Digits> = [
   1, 2, 5, 10, 15, 30, 60, 120, 300, 600, 900, 1800, 3600, 7200, 10_800, 21_600, 43_200,
 ]
 
-// Returns a unit's steps, from smallest to largest. Ticks can use those from 1e-300 to 1e300. The
-// list begins one step earlier, at 5e-301, so that a search can find out that they're all too
-// large.
+// Ticks can use the steps from 1e-300 to 1e300. This is the next one down, and it stands for all
+// that are too small. If it isn't long enough, nor are they. If they're long enough and it's still
+// crowded, that's because two floats in a row are too close, and they have multiples at both too.
+const too_small = Step.new(5, -301, 0)
+
+// Returns too_small, and then a unit's steps from smallest to largest.
 pub fn all_of(unit: Unit, offset: Offset) -> List<Step> {
+  var steps: List<Step> = [too_small]
   match unit {
-    :numbers => decades(1, -301, 300, 0)
-    :seconds => times(0, -offset)
-    :milliseconds => times(3, -offset * 1000)
-  }
-}
-
-// A second is 10^second in the values' unit, and a day is 864 hundreds of those.
-fn times(second: Exponent, origin: Origin) -> List<Step> {
-  require 0 <= second <= 3
-
-  decades(1, -301, second - 1, origin)
-    + clock_steps.map(seconds => Step.new(seconds, second, origin))
-    + decades(864, second + 2, 300, origin)
-}
-
-// Returns 1, 2 and 5 times some digits, at each power of ten from the first to the last.
-fn decades(digits: Digits, first: Exponent, last: Exponent, origin: Origin) -> List<Step> {
-  require digits == 1 or (digits == 864 and first >= 0)
-
-  var steps = List<Step>()
-  for exponent in first..=last {
-    for factor in [1, 2, 5] {
-      step = Step.new(factor * digits, exponent, origin)
-      if 5e-301 <= step.size <= 1e300 { steps.push(step) }
-    }
+    :numbers => add_decades(edit steps, 1, -300, 300, 0)
+    :seconds => add_times(edit steps, 0, -offset)
+    :milliseconds => add_times(edit steps, 3, -offset * 1000)
   }
 
   steps
+}
+
+// A second is 10^second in the values' unit, and a day is 864 hundreds of those.
+fn add_times(edit steps: List<Step>, second: Exponent, origin: Origin) {
+  require 0 <= second <= 3
+
+  add_decades(edit steps, 1, -300, second - 1, origin)
+  for seconds in clock_steps { steps.push(Step.new(seconds, second, origin)) }
+  add_decades(edit steps, 864, second + 2, 300, origin)
+}
+
+// Adds 1, 2 and 5 times some digits, at each power of ten from the first to the last.
+fn add_decades(
+  edit steps: List<Step>,
+  digits: Digits,
+  first: Exponent,
+  last: Exponent,
+  origin: Origin,
+) {
+  require digits == 1 or (digits == 864 and first >= 0)
+
+  for exponent in first..=last {
+    for factor in [1, 2, 5] {
+      step = Step.new(factor * digits, exponent, origin)
+      if step.size <= 1e300 { steps.push(step) }
+    }
+  }
 }
 
 // Returns the values of the multiples from low to high. It goes from each value to the next, since
