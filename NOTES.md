@@ -17,14 +17,13 @@
 **Breaks and positions**
 - Gaps' widths are compared as F64s, so rounding decides between gaps that are equal as decimals, and a change of unit can move a break. With one break, the values 0, 1, … 4 lose their lowest gap, but 0, 0.1, … 0.4 lose their highest.
 - A break hides only what's strictly between its `low` and `high`, so those two values are drawn, at the marker's edges to within their own rounding.
-- A marker can't have a size of 0, since nobody could see the break. One that's too large to fit just means no breaks.
+- A marker can't have a size of 0, since nobody could see the break.
+- Of several problems, `Axis.new` reports a bad `length` first, then `min_gain`, `marker` and `margin`, and last any in the data.
 - So that lengths add up exactly, `marker` and `margin` are rounded up to a multiple of the step between floats at `length`. Whole numbers and halves don't change.
 - Next to a value so large that a margin's worth of difference rounds away, the margin is still drawn in full. That stretch's `low` and `high` can then be equal, and `position_of` puts them where the value is, a margin away from the marker.
-- With a `margin` of 0, a lone outlier's stretch has no length, and nor has the piece of a bar in it.
 - `scale()` is also infinite if the axis isn't flat, but its data is so narrow that the scale overflows.
 
 **Bars and lines**
-- A bar occupies only its end, or it could never cross a break. Give that as a value, and protect its baseline. A range is for what must stay in one piece.
 - On a flat axis, a bar or line that goes beyond the data runs on to the end of the axis, and is `:clipped` there.
 - If both axes stop a line at the very same point, its `edge` is the x axis's.
 - A line that's within the 1e400 limit is placed as exactly beside a huge outlier as anywhere else. One that's past it, and that neither axis shows whole, is refused even if it would have missed the chart.
