@@ -15,10 +15,7 @@ part of brokenaxis
 fn Axis.flat(point: Interval, length: F64) -> Axis {
   proved require is_single_point(point.low, point.high), 0.0 < length < F64.infinity()
 
-  shared = Scale.flat(length)
-  stretch = layout.centered(point, length)
-  prove layout.is_to_scale(stretch, shared, length)
-  Axis { length, stretches: [stretch], shared }
+  Axis { length, stretches: [layout.centered(point, length)], shared: Scale.flat(length) }
 }
 
 fn Axis.is_flat(self) -> Bool { @shared.is_flat() }

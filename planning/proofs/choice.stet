@@ -32,11 +32,8 @@ pub proof fn keeps_some_width(survey: Survey, cuts: [Interval]) {
 
   claim width > 0.0
 
-  if most == 0 {
-    points.leave_some_width(survey.extent, cuts, survey.extent, 1)
-  } else {
+  if most > 0 {
     spec last = turns[most - 1]
-    prove every cut in cuts { survey.gaps.has(cut) and not last.goes_before(cut) }
     prove every kept: Interval {
       if points.is_spared(kept, survey, last) { width > 0.0 }
     } by {

@@ -26,7 +26,6 @@ proof fn spares_up_to(survey: Survey, last: Interval, low: F64, at: Size) {
   }
 
   if are_in_order(survey.gaps, survey.extent) and not is_point(low, high) {
-    prove low < high
     prove is_spared(Interval { low, high }, survey, last)
   }
 }
@@ -42,7 +41,5 @@ pub proof fn leave_some_width(extent: Interval, cuts: [Interval], kept: Interval
   gaps.widths_only_grow(extent, cuts, count - 1, count)
   if count > 1 and kept.high <= kept_high(extent, cuts, count - 2) {
     leave_some_width(extent, cuts, kept, count - 1)
-  } else {
-    prove kept_low(extent, cuts, count - 1) < kept_high(extent, cuts, count - 1)
   }
 }
